@@ -1,0 +1,122 @@
+// Fits a least-squares affine transform to landmarks, or says why not. The arithmetic is exact, so
+// neither the fit nor a refusal depends on rounding, or on how far the grid is from the origin.
+pub module
+
+import big { Integer }
+import ./geometry { Point, Row, Transform, determinant }
+
+// Where one landmark was at first, and where it's seen now.
+pub data Pair { original: Point, seen: Point }
+
+pub type Refusal = too_few(Int) | originals_in_line | sightings_in_line | flattened | mirrored
+
+pub Refusal is Shown {
+  fn text(self) -> Text {
+    match self {
+      :too_few(count) => "too few landmarks: a fit needs 3, and this has {count}"
+      :originals_in_line => "the landmarks' original positions lie on or near one line"
+      :sightings_in_line => "the landmarks' new positions lie on or near one line"
+      :flattened => "the fit would flatten the grid on or near one line: are two landmarks swapped?"
+      :mirrored => "the landmarks imply a mirror image: did the grid go in upside down?"
+    }
+  }
+}
+
+// A shape is too straight if it's at least this many times as long as it's wide.
+const too_straight = 20
+
+// Returns the affine transform that takes the originals nearest to where they're seen.
+pub fn fit(pairs: [Pair]) -> Transform fails Refusal {
+  if pairs.size < 3 { fail :too_few(pairs.size) }
+  if is_in_line(pairs, :original_x, :original_y) { fail :originals_in_line }
+  if is_in_line(pairs, :seen_x, :seen_y) { fail :sightings_in_line }
+
+  transform = solve(pairs)
+
+  // This comes first, since noise decides whether a nearly flat fit is mirrored.
+  if flattens(transform) { fail :flattened }
+  if signed_area(transform).negative { fail :mirrored }
+  transform
+}
+
+// The four numbers in a pair.
+type Column = original_x | original_y | seen_x | seen_y
+
+fn Pair.nanometers(self, column: Column) -> Int {
+  match column {
+    :original_x => @original.x.units
+    :original_y => @original.y.units
+    :seen_x => @seen.x.units
+    :seen_y => @seen.y.units
+  }
+}
+
+fn total(pairs: [Pair], column: Column) -> Integer {
+  var sum = Integer.from_int(0)
+  for pair in pairs { sum = sum.add_int(pair.nanometers(column)) }
+  sum
+}
+
+// The covariance of two columns, times the square of the number of pairs, which makes it whole.
+fn scatter(pairs: [Pair], a: Column, b: Column) -> Integer {
+  var products = Integer.from_int(0)
+  for pair in pairs {
+    products = products.add(Integer.from_int(pair.nanometers(a)).mul_int(pair.nanometers(b)))
+  }
+
+  products.mul_int(pairs.size).sub(total(pairs, a).mul(total(pairs, b)))
+}
+
+// Solves the normal equations by Cramer's rule.
+fn solve(pairs: [Pair]) -> Transform {
+  xx = scatter(pairs, :original_x, :original_x)
+  xy = scatter(pairs, :original_x, :original_y)
+  yy = scatter(pairs, :original_y, :original_y)
+  Transform {
+    x: solve_row(pairs, :seen_x, xx, xy, yy),
+    y: solve_row(pairs, :seen_y, xx, xy, yy),
+    denominator: determinant(xx, xy, xy, yy).mul_int(pairs.size),
+  }
+}
+
+fn solve_row(pairs: [Pair], seen: Column, xx: Integer, xy: Integer, yy: Integer) -> Row {
+  with_x = scatter(pairs, :original_x, seen)
+  with_y = scatter(pairs, :original_y, seen)
+  per_x = determinant(with_x, xy, with_y, yy)
+  per_y = determinant(xx, with_x, xy, with_y)
+
+  // The shift takes the center of the originals to the center of the sightings.
+  shift = determinant(xx, xy, xy, yy)
+    .mul(total(pairs, seen))
+    .sub(per_x.mul(total(pairs, :original_x)))
+    .sub(per_y.mul(total(pairs, :original_y)))
+  Row { per_x: per_x.mul_int(pairs.size), per_y: per_y.mul_int(pairs.size), shift }
+}
+
+// Compares the points' standard deviations along and across the line that fits them best.
+fn is_in_line(pairs: [Pair], x: Column, y: Column) -> Bool {
+  xx = scatter(pairs, x, x)
+  xy = scatter(pairs, x, y)
+  yy = scatter(pairs, y, y)
+  is_too_straight(xx.add(yy), determinant(xx, xy, xy, yy))
+}
+
+// Whether the transform turns a circle into an ellipse that's too straight.
+fn flattens(transform: Transform) -> Bool {
+  area = signed_area(transform)
+  is_too_straight(squared_length(transform.x).add(squared_length(transform.y)), area.mul(area))
+}
+
+// Takes the sum and the product of a shape's length squared and width squared. For a ratio r of
+// length to width, product / sum^2 is r^2 / (r^2 + 1)^2, which falls as r grows. So no root is
+// needed.
+fn is_too_straight(sum: Integer, product: Integer) -> Bool {
+  limit = too_straight * too_straight
+  product.mul_int((limit + 1) * (limit + 1)).compare(sum.mul(sum).mul_int(limit)) <= 0
+}
+
+fn signed_area(transform: Transform) -> Integer {
+  determinant(transform.x.per_x, transform.x.per_y, transform.y.per_x, transform.y.per_y)
+}
+
+fn squared_length(row: Row) -> Integer { row.per_x.mul(row.per_x).add(row.per_y.mul(row.per_y)) }
