@@ -1,0 +1,71 @@
+fn point(x: Microns, y: Microns) -> Point { Point { x, y } }
+
+fn sample() -> Registry {
+  var grid = Registry.new()
+  grid.add(:landmark, "a", "A1", point(0, 0))
+  grid.add(:landmark, "b", "A9", point(100, 0))
+  grid.add(:landmark, "c", "J9", point(100, 100))
+  grid.add(:landmark, "d", "J1", point(0, 100))
+  grid.add(:spot, "cell", "D3", point(30, 40))
+  grid
+}
+
+// Sees every landmark of the sample where `move` takes it.
+fn sight(move: fn(Point) -> Point) -> List<Sighting> {
+  var sightings = List<Sighting>()
+  for name, mark in sample().marks {
+    if mark.kind == :landmark {
+      sightings.push(Sighting { name, position: move(mark.position) })
+    }
+  }
+
+  sightings
+}
+
+test "a mark is stored as it was noted, with its load" {
+  var grid = sample()
+  _ = grid.reload(sight(at => point(-at.y, at.x)))
+  grid.add(:spot, "late", "B2", point(1, 2))
+  expect grid.marks["cell"] == Mark { kind: :spot, square: "D3", position: point(30, 40), load: 1 }
+  expect grid.marks["late"] == Mark { kind: :spot, square: "B2", position: point(1, 2), load: 2 }
+}
+
+test "a name can't be used again" {
+  var grid = sample()
+  expect grid.add(each(Kind.all), each("a", "cell"), "B2", point(1, 2)) fails :name_taken(_)
+  expect grid == sample()
+}
+
+test "a landmark can't be added after a reload" {
+  var grid = sample()
+  _ = grid.reload(sight(at => at))
+  expect grid.add(:landmark, "e", "B2", point(1, 2)) fails :late_landmark
+}
+
+test "a fit reports each landmark's miss, in the order given" {
+  var grid = sample(), sightings = sight(at => at).reversed()
+  sightings[0].position = point(12, 116)
+  misses = grid.reload(sightings).misses
+  expect misses[0] == Miss { name: "d", seen: point(12, 116), predicted: point(9, 112) }
+  expect misses.map(miss => "{miss.name} {miss.distance()}") == ["d 5", "c 5", "b 5", "a 5"]
+}
+
+test "a refused reload changes nothing" {
+  var grid = sample()
+  good = sight(at => at)
+  stranger = Sighting { name: each("cell", "nobody"), position: point(30, 40) }
+  expect grid.reload(good[..2]) fails Refusal.too_few(2)
+  expect grid.reload(sight(at => point(at.x, 0))) fails Refusal.sightings_in_line
+  expect grid.reload(sight(at => point(at.y, at.x))) fails Refusal.mirrored
+  expect grid.reload(good + [good[1]]) fails Problem.sighted_twice("b")
+  expect grid.reload(good + [stranger]) fails Problem.not_a_landmark(_)
+  expect grid == sample()
+}
+
+test "a fit that puts a landmark beyond the largest number is refused" {
+  var grid = sample()
+  var sightings = sight(at => point(at.x * 90_000_000_000_000, at.y * 90_000_000_000_000))
+  sightings[0].position.x = 4_000_000_000_000_000
+  expect grid.reload(sightings) fails Problem.out_of_range("b")
+  expect grid == sample()
+}
