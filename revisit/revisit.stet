@@ -29,6 +29,8 @@ pub data Fit { transform: Transform, misses: List<Miss> }
 pub type Problem =
   | name_taken(Text)
   | late_landmark
+  | no_such_mark(Text)
+  | never_reloaded
   | not_a_landmark(Text)
   | sighted_twice(Text)
   | out_of_range(Text)
@@ -38,6 +40,8 @@ pub Problem is Shown {
     match self {
       :name_taken(name) => "the name {name} is taken, and a position is never overwritten"
       :late_landmark => "landmarks can only be added before the first reload"
+      :no_such_mark(name) => "no spot or landmark is named {name}"
+      :never_reloaded => "there's no fit to replace, since the grid hasn't been reloaded"
       :not_a_landmark(name) => "no landmark is named {name}"
       :sighted_twice(name) => "the landmark {name} is given twice"
       :out_of_range(name) => "the predicted position of {name} is too large to represent"
@@ -74,6 +78,15 @@ pub fn Registry.reload(edit self, sightings: [Sighting]) -> Fit fails Problem | 
   fit
 }
 
+// Replaces the current load's sightings, to correct or add to them while the grid stays in place.
+// Unlike another reload, it doesn't leave the spots noted in this load tied to the worse fit.
+pub fn Registry.refit(edit self, sightings: [Sighting]) -> Fit fails Problem | Refusal {
+  if @reloads.is_empty() { fail Problem.never_reloaded }
+  fit = @fit(sightings)
+  @reloads[@reloads.size - 1] = sightings
+  fit
+}
+
 // Fits the sightings to the landmarks' original positions, and stores nothing.
 pub fn Registry.fit(self, sightings: [Sighting]) -> Fit fails Problem | Refusal {
   pairs = pair_up(@marks, sightings)
@@ -85,6 +98,27 @@ pub fn Registry.fit(self, sightings: [Sighting]) -> Fit fails Problem | Refusal 
   }
 
   Fit { transform, misses }
+}
+
+// Predicts where a spot or a landmark is in the current load.
+pub fn Registry.locate(self, name: Str) -> Point fails Problem {
+  mark = @marks.get(name) else fail :no_such_mark(name)
+  if mark.load == @load() { return mark.position }
+
+  // Every fit starts from the first load, so no prediction goes through more than two.
+  original = if mark.load == 1 {
+    mark.position
+  } else {
+    noted = accepted_transform(@marks, @reloads[mark.load - 2])
+    noted.inverse().apply(mark.position) else fail :out_of_range(name)
+  }
+
+  latest = accepted_transform(@marks, @reloads[@reloads.size - 1])
+  latest.apply(original) else fail :out_of_range(name)
+}
+
+fn accepted_transform(marks: Map<Label, Mark>, sightings: [Sighting]) -> Transform {
+  fitting.fit(pair_up(marks, sightings)) catch _ { panic("only sightings that fit are stored") }
 }
 
 fn pair_up(marks: Map<Label, Mark>, sightings: [Sighting]) -> List<Pair> fails Problem {

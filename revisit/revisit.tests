@@ -69,3 +69,72 @@ test "a fit that puts a landmark beyond the largest number is refused" {
   expect grid.reload(sightings) fails Problem.out_of_range("b")
   expect grid == sample()
 }
+
+test "a spot is where it was noted until the grid is reloaded" {
+  var grid = sample()
+  expect grid.locate("cell") == point(30, 40)
+  expect grid.locate("nobody") fails :no_such_mark("nobody")
+  _ = grid.reload(sight(at => point(500 - at.y, at.x))[..3])
+  expect grid.locate("cell") == point(460, 30)
+  expect grid.locate("d") == point(400, 0)
+}
+
+test "a refit mends the spots that were noted under a bad fit" {
+  var grid = sample(), mistyped = sight(at => point(-at.y, at.x))
+  expect grid.refit(mistyped) fails Problem.never_reloaded
+  mistyped[1].position.y += 20
+  _ = grid.reload(mistyped)
+  grid.add(:spot, "late", "B2", point(-20, 10))
+  _ = grid.refit(sight(at => point(-at.y, at.x)))
+  expect grid.load() == 2
+  expect grid.locate("late") == point(-20, 10)
+  expect grid.refit(sight(at => point(at.y, at.x))) fails Refusal.mirrored
+  _ = grid.reload(sight(at => at))
+  expect grid.locate("late") == point(10, 20)
+}
+
+test "noisy reloads leave no trace in a later prediction" (noises: List<[i8; 4]>) {
+  var grid = sample()
+  for noise in noises {
+    var sightings = sight(at => at)
+    for at, error in noise { sightings[at].position.x += Microns.units(Int(error) * 100) }
+    _ = grid.reload(sightings)
+  }
+
+  _ = grid.reload(sight(at => point(at.x + 1, at.y)))
+  expect grid.locate("cell") == point(31, 40)
+}
+
+// A model of the microscope: how the grid really sits on the stage.
+data Pose { quarter_turns: u8 = 0, x: i16 = 0, y: i16 = 0 }
+
+fn Pose.stage_position(self, on_grid: Point) -> Point {
+  var at = on_grid
+  for _ in 0..@quarter_turns % 4 { at = point(-at.y, at.x) }
+  point(at.x + Microns(@x), at.y + Microns(@y))
+}
+
+type Step = note(i16, i16) | reload(Pose) | upside_down(Pose)
+
+test "every spot is found where it really is, whenever it was noted" (steps: List<Step>) {
+  var grid = sample(), pose = Pose {}, on_grid = Map<Text, Point>()
+  for at, step in steps {
+    match step {
+      :note(x, y) => {
+        place = point(Microns(x), Microns(y))
+        on_grid["spot {at}"] = place
+        grid.add(:spot, "spot {at}", "B2", pose.stage_position(place))
+      }
+      :reload(next) => {
+        pose = next
+        _ = grid.reload(sight(place => next.stage_position(place)))
+      }
+      :upside_down(next) => {
+        flipped = sight(place => next.stage_position(point(-place.x, place.y)))
+        expect grid.reload(flipped) fails Refusal.mirrored
+      }
+    }
+  }
+
+  for name, place in on_grid { expect grid.locate(name) == pose.stage_position(place) }
+}
