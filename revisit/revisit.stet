@@ -1,6 +1,7 @@
 // Remembers spots on a microscope specimen grid, and finds them again after the grid is reloaded.
 pub module
 
+import json { Json }
 import ./fitting { Pair }
 import ./geometry
 
@@ -132,4 +133,32 @@ fn pair_up(marks: Map<Label, Mark>, sightings: [Sighting]) -> List<Pair> fails P
   }
 
   pairs
+}
+
+// This isn't pub, so that a caller can't read a registry without the checks in `from_json`.
+Registry is Json { is_saved = true }
+
+pub data Damaged { reason: Text }
+
+pub Damaged is Shown {
+  fn text(self) -> Text { "the registry is damaged: {@reason}" }
+}
+
+pub fn Registry.to_json(self) -> Text { json.encode(self) }
+
+// Reads what `to_json` wrote, and refuses a registry that the methods here couldn't have made.
+pub fn Registry.from_json(saved: [u8]) -> Registry fails Damaged {
+  registry = json.decode_saved<Registry>(saved) catch e { fail Damaged { reason: "{e}" } }
+  for name, mark in registry.marks {
+    last_load = if mark.kind == :landmark { 1 } else { registry.load() }
+    if not (1 <= mark.load <= last_load) {
+      fail Damaged { reason: "{name} can't have been noted in load {mark.load}" }
+    }
+  }
+
+  for at, sightings in registry.reloads {
+    _ = registry.fit(sightings) catch e { fail Damaged { reason: "load {at + 2}: {e}" } }
+  }
+
+  registry
 }

@@ -138,3 +138,38 @@ test "every spot is found where it really is, whenever it was noted" (steps: Lis
 
   for name, place in on_grid { expect grid.locate(name) == pose.stage_position(place) }
 }
+
+test "a registry reads back as it was saved" (name: Label, square: Label, position: Point) {
+  var grid = sample()
+  _ = grid.reload(sight(at => point(-at.y, at.x)))
+  grid.add(:spot, "spot {name}", square, position)
+  expect Registry.from_json(grid.to_json()) == grid
+}
+
+test "a damaged registry is refused" {
+  var grid = sample()
+  _ = grid.reload(sight(at => point(at.x + 7, at.y)))
+  (good, bad) = each(
+    (`"load":1}}`, `"load":3}}`),
+    (`"load":1}}`, `"load":0}}`),
+    (`"load":1},"b"`, `"load":2},"b"`),
+    (`"name":"a"`, `"name":"cell"`),
+    (`"x":107`, `"x":-107`),
+    (`"cell":`, `"a":`),
+    (`"reloads"`, `"extra":1,"reloads"`),
+    (`]]}`, `]`),
+  )
+
+  expect Registry.from_json(grid.to_json().replace(good, bad)) fails Damaged { .. }
+}
+
+test "a changed byte never leads to a panic" (position: u16, byte: u8) {
+  var grid = sample()
+  _ = grid.reload(sight(at => at))
+  grid.add(:spot, "late", "B2", point(1, 2))
+  _ = grid.reload(sight(at => point(-at.y, at.x)))
+  var saved = grid.to_json().into_bytes()
+  saved[Int(position) % saved.size] = byte
+  read_back = Registry.from_json(saved) catch _ { return }
+  for name, _ in read_back.marks { _ = read_back.locate(name) }
+}
