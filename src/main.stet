@@ -4,7 +4,7 @@
 import cli
 import io
 import json
-import revisit { Kind, Label, Microns, Point, Registry }
+import revisit { Kind, Label, Microns, Point, Registry, Sighting }
 import system
 import ./report
 
@@ -13,15 +13,41 @@ import ./report
 data Options { file: cli.File, command: Command }
 
 type Command =
-  | new             // start a registry for a grid
-  | landmark(Note)  // note a landmark, before the first reload
-  | spot(Note)      // note a spot where it is now
-  | list            // print every mark as it was noted
+  | new                        // start a registry for a grid
+  | landmark(Note)             // note a landmark, before the first reload
+  | spot(Note)                 // note a spot where it is now
+  | reload(Found)              // start a new load, given where the landmarks are now
+  | refit(Found)               // replace this load's fit, if the grid hasn't moved since
+  | locate(names: List<Text>)  // predict where these marks, or all of them, are now
+  | list                       // print every mark as it was noted
 
 data Note { name: Label, square: Label, x: Microns, y: Microns }
+data Found { landmarks: List<SightingOperand> }
 
 Options is cli.Cli { file as "FILE", command as "COMMAND" }
 Note is cli.Cli { name as "NAME", square as "SQUARE", x as "X", y as "Y" }
+Found is cli.Cli { landmarks as "NAME=X,Y" }
+
+data SightingOperand { sighting: Sighting }
+
+SightingOperand is Shown {
+  fn text(self) -> Text {
+    "{@sighting.name}={@sighting.position.x},{@sighting.position.y}"
+  }
+}
+
+SightingOperand is FromText {
+  misfit = "must be like tear=-12.5,40, with up to three decimal places"
+
+  fn read(text: Str) -> SightingOperand? {
+    (name, some(numbers)) = text.cut_last('=') else return none
+    (x, some(y)) = numbers.cut(',') else return none
+    position = Point { x: try Microns.read(x), y: try Microns.read(y) }
+    SightingOperand { sighting: Sighting { name: try Label.of(name), position } }
+  }
+}
+
+fn Found.sightings(self) -> List<Sighting> { @landmarks.map(operand => operand.sighting) }
 
 // Returns what to print.
 fn run(file: Path, command: Command) -> Text {
@@ -32,6 +58,15 @@ fn run(file: Path, command: Command) -> Text {
     }
     :landmark(note) => add(file, :landmark, note)
     :spot(note) => add(file, :spot, note)
+    :reload(found) => change_registry(file, (edit registry) => {
+      fit = registry.reload(found.sightings())
+      report.fit(fit, registry.load())
+    })
+    :refit(found) => change_registry(file, (edit registry) => {
+      fit = registry.refit(found.sightings())
+      report.fit(fit, registry.load())
+    })
+    :locate(names) => report.locations(Registry.from_json(io.read(file)), names)
     :list => report.marks(Registry.from_json(io.read(file)))
   }
 }
@@ -66,6 +101,7 @@ fn main() -> u8 {
   output = run(options.file.path(), options.command) catch failure {
     return match failure {
       revisit.Problem(problem) => report_error(1, "refused: {problem}")
+      revisit.Refusal(refusal) => report_error(1, "refused: {refusal}")
       revisit.Damaged(damage) => report_error(2, "{damage}")
       io.Error(e) => report_error(2, "{e}")
     }

@@ -59,9 +59,68 @@ test "a bad operand is a usage error" with scenarios {
   })
 }
 
+test "a reload reports its misses, and moves the predictions but not the notes" with scenarios {
+  with_grid(() => {
+    noted = run_command("grid list")
+    expect run_command("grid reload a=0,0 b=100,0 c=104,100 d=0,100") == printed([
+      "load 2: rotated -0.57 degrees, scaled by 0.9959 to 1.0242",
+      "landmark   miss",
+      "a         1.000",
+      "b         1.000",
+      "c         1.000",
+      "d         1.000",
+    ])
+    expect run_command("grid refit a=500,0 b=500,100 c=400,100") == printed([
+      "load 2: rotated 90.00 degrees, scaled by 1.0000 to 1.0000",
+      "landmark   miss",
+      "a         0.000",
+      "b         0.000",
+      "c         0.000",
+      "Three landmarks always fit exactly, so it takes a fourth to show an error.",
+    ])
+    expect run_command("grid locate cell d") == printed([
+      "name  kind      square        x       y",
+      "cell  spot      D3      460.000  30.000",
+      "d     landmark  J1      400.000   0.000",
+    ])
+    expect run_command("grid locate") == run_command("grid locate a b c d cell")
+    expect run_command("grid list") == noted
+  })
+}
+
+test "a refusal gives its reason, and leaves the file as it was" with scenarios {
+  (arguments, reason) = each(
+    ("reload", "too few landmarks: a fit needs 3, and this has 0"),
+    ("reload a=0,0 b=100,0", "too few landmarks: a fit needs 3, and this has 2"),
+    ("reload a=0,0 b=100,0 c=200,1", "the landmarks' new positions lie on or near one line"),
+    (
+      "reload a=0,0 b=-100,0 d=0,100",
+      "the landmarks imply a mirror image: did the grid go in upside down?",
+    ),
+    ("reload a=0,0 b=100,0 a=0,100", "the landmark a is given twice"),
+    ("reload a=0,0 b=100,0 cell=30,40", "no landmark is named cell"),
+    (
+      "refit a=0,0 b=100,0 d=0,100",
+      "there's no fit to replace, since the grid hasn't been reloaded",
+    ),
+    ("locate cell e", "no spot or landmark is named e"),
+  )
+
+  with_grid(() => expect_failure("grid {arguments}", 1, "refused: {reason}"))
+}
+
+test "any landmark can be named in a sighting" (operand: SightingOperand) {
+  expect SightingOperand.read("{operand}") == operand
+}
+
+test "a malformed sighting isn't read" {
+  expect SightingOperand.read(each("a", "a=1", "=1,2", "a=1,2,3", "a=1,", "a=1,0.0001")) is none
+}
+
 table Writer | arguments: Str {
   landmark   | "grid landmark e B2 1 2"
   spot       | "grid spot f B2 3 4"
+  reload     | "grid reload a=500,0 b=500,100 c=400,100"
 }
 
 test "two commands at once act as if one ran after the other" (first: Writer, second: Writer)
@@ -70,5 +129,5 @@ test "two commands at once act as if one ran after the other" (first: Writer, se
 }
 
 test "whatever fails, the registry is the old one or the new one" (writer: Writer) with scenarios {
-  with_grid(() => check_all_or_nothing(writer.arguments, reads: ["grid list"]))
+  with_grid(() => check_all_or_nothing(writer.arguments, reads: ["grid list", "grid locate"]))
 }
