@@ -27,6 +27,8 @@ const too_straight = 20
 
 // Returns the affine transform that takes the originals nearest to where they're seen.
 pub fn fit(pairs: [Pair]) -> Transform fails Refusal {
+  claim if succeeds { result.denominator.value() > 0 }
+
   if pairs.size < 3 { fail :too_few(pairs.size) }
   if is_in_line(pairs, :original_x, :original_y) { fail :originals_in_line }
   if is_in_line(pairs, :seen_x, :seen_y) { fail :sightings_in_line }
@@ -51,7 +53,21 @@ fn Pair.nanometers(self, column: Column) -> Int {
   }
 }
 
+spec fn exact_total(pairs: [Pair], column: Column) -> Int {
+  pairs.sum(pair => pair.nanometers(column))
+}
+
+spec fn exact_products(pairs: [Pair], a: Column, b: Column) -> Int {
+  pairs.sum(pair => pair.nanometers(a) * pair.nanometers(b))
+}
+
+spec fn exact_scatter(pairs: [Pair], a: Column, b: Column) -> Int {
+  pairs.size * exact_products(pairs, a, b) - exact_total(pairs, a) * exact_total(pairs, b)
+}
+
 fn total(pairs: [Pair], column: Column) -> Integer {
+  claim result.value() == exact_total(pairs, column)
+
   var sum = Integer.from_int(0)
   for pair in pairs { sum = sum.add_int(pair.nanometers(column)) }
   sum
@@ -59,6 +75,8 @@ fn total(pairs: [Pair], column: Column) -> Integer {
 
 // The covariance of two columns, times the square of the number of pairs, which makes it whole.
 fn scatter(pairs: [Pair], a: Column, b: Column) -> Integer {
+  claim result.value() == exact_scatter(pairs, a, b)
+
   var products = Integer.from_int(0)
   for pair in pairs {
     products = products.add(Integer.from_int(pair.nanometers(a)).mul_int(pair.nanometers(b)))

@@ -31,12 +31,15 @@ pub spec fn is_nearest(length: Microns, numerator: Int, denominator: Int) -> Boo
   -denominator <= 2 * (length.units * denominator - numerator) <= denominator
 }
 
+// Whether the transform takes `from` to `to`, to the nearest nanometer.
+pub spec fn Transform.takes(self, from: Point, to: Point) -> Bool {
+  is_nearest(to.x, @x.at(from), @denominator.value())
+    and is_nearest(to.y, @y.at(from), @denominator.value())
+}
+
 // Returns where a point goes, or none if that's more than Microns can hold or the denominator is 0.
 pub fn Transform.apply(self, point: Point) -> Point? {
-  claim if result is some(moved) and @denominator.value() > 0 {
-    is_nearest(moved.x, @x.at(point), @denominator.value())
-      and is_nearest(moved.y, @y.at(point), @denominator.value())
-  }
+  claim if result is some(moved) and @denominator.value() > 0 { @takes(point, moved) }
 
   Point { x: try @x.apply(point, @denominator), y: try @y.apply(point, @denominator) }
 }

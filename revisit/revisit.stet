@@ -55,6 +55,10 @@ pub type Registry {
   pub readonly marks: Map<Label, Mark>,
   pub readonly reloads: List<List<Sighting>>,
 }
+  // No mark is ever overwritten or lost.
+  claim every method {
+    every name, mark in old @marks { @marks.get(name) == mark }
+  }
 
 pub fn Registry.new() -> Registry { Registry { marks: Map(), reloads: [] } }
 
@@ -64,6 +68,14 @@ pub fn Registry.load(self) -> Int { @reloads.size + 1 }
 // Notes a mark at the stage position that it has in the current load.
 pub fn Registry.add(edit self, kind: Kind, name: Label, square: Label, position: Point)
     fails Problem {
+  claim fails == ((old @marks).has(name) or (kind == :landmark and @reloads.size > 0))
+  claim if fails { identical(self, old self) }
+  claim if succeeds {
+    @marks.get(name) == Mark { kind, square, position, load: @reloads.size + 1 }
+  }
+
+  claim @reloads == old @reloads
+
   if @marks.has(name) { fail :name_taken(name) }
 
   // A late landmark's original position could only come from a fit, whose error later fits would
@@ -74,6 +86,11 @@ pub fn Registry.add(edit self, kind: Kind, name: Label, square: Label, position:
 
 // Starts a new load, given where some or all of the landmarks are now.
 pub fn Registry.reload(edit self, sightings: [Sighting]) -> Fit fails Problem | Refusal {
+  claim if fails { identical(self, old self) }
+  claim if succeeds {
+    @reloads == old @reloads + [sightings] and @reports_every_miss(sightings, result)
+  }
+
   fit = @fit(sightings)
   @reloads.push(sightings)
   fit
@@ -82,6 +99,12 @@ pub fn Registry.reload(edit self, sightings: [Sighting]) -> Fit fails Problem | 
 // Replaces the current load's sightings, to correct or add to them while the grid stays in place.
 // Unlike another reload, it doesn't leave the spots noted in this load tied to the worse fit.
 pub fn Registry.refit(edit self, sightings: [Sighting]) -> Fit fails Problem | Refusal {
+  claim if fails { identical(self, old self) }
+  claim if succeeds {
+    @reloads == (old @reloads).with_item_at(@reloads.size - 1, sightings)
+      and @reports_every_miss(sightings, result)
+  }
+
   if @reloads.is_empty() { fail Problem.never_reloaded }
   fit = @fit(sightings)
   @reloads[@reloads.size - 1] = sightings
@@ -90,6 +113,8 @@ pub fn Registry.refit(edit self, sightings: [Sighting]) -> Fit fails Problem | R
 
 // Fits the sightings to the landmarks' original positions, and stores nothing.
 pub fn Registry.fit(self, sightings: [Sighting]) -> Fit fails Problem | Refusal {
+  claim if succeeds { @reports_every_miss(sightings, result) }
+
   pairs = pair_up(@marks, sightings)
   transform = fitting.fit(pairs)
   var misses = List<Miss>()
@@ -99,6 +124,17 @@ pub fn Registry.fit(self, sightings: [Sighting]) -> Fit fails Problem | Refusal 
   }
 
   Fit { transform, misses }
+}
+
+// Whether the fit has a miss for each sighting, which compares it with where the transform puts
+// that landmark's original position.
+pub spec fn Registry.reports_every_miss(self, sightings: [Sighting], fit: Fit) -> Bool {
+  fit.misses.size == sightings.size and every at, miss in fit.misses {
+    miss.name == sightings[at].name
+      and miss.seen == sightings[at].position
+      and @marks.get(miss.name) is some(mark)
+      and fit.transform.takes(mark.position, miss.predicted)
+  }
 }
 
 // Predicts where a spot or a landmark is in the current load.
@@ -118,11 +154,33 @@ pub fn Registry.locate(self, name: Str) -> Point fails Problem {
   latest.apply(original) else fail :out_of_range(name)
 }
 
+// Errors can't pile up: of all the reloads, only the mark's own and the latest affect its
+// prediction.
+pub proof fn other_reloads_are_ignored(a: Registry, b: Registry, name: Str) {
+  require identical(a.marks, b.marks) and a.marks.has(name)
+
+  spec load = a.marks[name].load
+
+  require 1 <= load <= a.reloads.size and load <= b.reloads.size
+  require load == 1 or a.reloads[load - 2] == b.reloads[load - 2]
+  require a.reloads.last() == b.reloads.last()
+
+  claim if a.locate(name) returns position { b.locate(name) == position }
+}
+
 fn accepted_transform(marks: Map<Label, Mark>, sightings: [Sighting]) -> Transform {
   fitting.fit(pair_up(marks, sightings)) catch _ { panic("only sightings that fit are stored") }
 }
 
 fn pair_up(marks: Map<Label, Mark>, sightings: [Sighting]) -> List<Pair> fails Problem {
+  claim if succeeds {
+    result.size == sightings.size and every at, pair in result {
+      marks.get(sightings[at].name) is some(mark)
+        and mark.kind == :landmark
+        and pair == Pair { original: mark.position, seen: sightings[at].position }
+    }
+  }
+
   var pairs = List<Pair>(), names = Set<Text>()
   for sighting in sightings {
     mark = marks.get(sighting.name) else fail :not_a_landmark(sighting.name)
