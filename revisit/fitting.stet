@@ -2,6 +2,8 @@
 // neither the fit nor a refusal depends on rounding, or on how far the grid is from the origin.
 pub module
 
+part fitting_lemmas
+
 import big { Integer }
 import ./geometry { Point, Row, Transform, determinant }
 
@@ -27,7 +29,9 @@ const too_straight = 20
 
 // Returns the affine transform that takes the originals nearest to where they're seen.
 pub fn fit(pairs: [Pair]) -> Transform fails Refusal {
-  claim if succeeds { result.denominator.value() > 0 }
+  claim if succeeds {
+    result.denominator.value() > 0 and is_least_squares(result, pairs)
+  }
 
   if pairs.size < 3 { fail :too_few(pairs.size) }
   if is_in_line(pairs, :original_x, :original_y) { fail :originals_in_line }
@@ -38,8 +42,31 @@ pub fn fit(pairs: [Pair]) -> Transform fails Refusal {
   // This comes first, since noise decides whether a nearly flat fit is mirrored.
   if flattens(transform) { fail :flattened }
   if signed_area(transform).negative { fail :mirrored }
+  prove every other: Transform { misses_no_more(transform, other, pairs) } by {
+    normal_equations_are_best(transform, other, pairs)
+  }
+
   transform
 }
+
+// Whether no other transform has a smaller sum of squared misses.
+pub spec fn is_least_squares(transform: Transform, pairs: [Pair]) -> Bool {
+  every other: Transform { misses_no_more(transform, other, pairs) }
+}
+
+spec fn misses_no_more(one: Transform, other: Transform, pairs: [Pair]) -> Bool {
+  squared_misses(one, pairs) * squared(other.denominator.value())
+    <= squared_misses(other, pairs) * squared(one.denominator.value())
+}
+
+// The sum of the squared misses, times the square of the transform's denominator.
+spec fn squared_misses(transform: Transform, pairs: [Pair]) -> Int {
+  denominator = transform.denominator.value()
+  pairs.sum(pair => squared(transform.x.at(pair.original) - denominator * pair.seen.x.units))
+    + pairs.sum(pair => squared(transform.y.at(pair.original) - denominator * pair.seen.y.units))
+}
+
+spec fn squared(n: Int) -> Int { n * n }
 
 // The four numbers in a pair.
 type Column = original_x | original_y | seen_x | seen_y
@@ -65,6 +92,11 @@ spec fn exact_scatter(pairs: [Pair], a: Column, b: Column) -> Int {
   pairs.size * exact_products(pairs, a, b) - exact_total(pairs, a) * exact_total(pairs, b)
 }
 
+// The determinant of the scatter matrix.
+spec fn spread(pairs: [Pair], x: Column, y: Column) -> Int {
+  exact_scatter(pairs, x, x) * exact_scatter(pairs, y, y) - squared(exact_scatter(pairs, x, y))
+}
+
 fn total(pairs: [Pair], column: Column) -> Integer {
   claim result.value() == exact_total(pairs, column)
 
@@ -87,6 +119,10 @@ fn scatter(pairs: [Pair], a: Column, b: Column) -> Integer {
 
 // Solves the normal equations by Cramer's rule.
 fn solve(pairs: [Pair]) -> Transform {
+  claim result.denominator.value() == spread(pairs, :original_x, :original_y) * pairs.size
+  claim meets_normal_equations(result.x, result.denominator.value(), pairs, :seen_x)
+  claim meets_normal_equations(result.y, result.denominator.value(), pairs, :seen_y)
+
   xx = scatter(pairs, :original_x, :original_x)
   xy = scatter(pairs, :original_x, :original_y)
   yy = scatter(pairs, :original_y, :original_y)
@@ -98,6 +134,16 @@ fn solve(pairs: [Pair]) -> Transform {
 }
 
 fn solve_row(pairs: [Pair], seen: Column, xx: Integer, xy: Integer, yy: Integer) -> Row {
+  proved require xx.value() == exact_scatter(pairs, :original_x, :original_x)
+  proved require xy.value() == exact_scatter(pairs, :original_x, :original_y)
+  proved require yy.value() == exact_scatter(pairs, :original_y, :original_y)
+  claim meets_normal_equations(
+    result,
+    spread(pairs, :original_x, :original_y) * pairs.size,
+    pairs,
+    seen,
+  )
+
   with_x = scatter(pairs, :original_x, seen)
   with_y = scatter(pairs, :original_y, seen)
   per_x = determinant(with_x, xy, with_y, yy)
@@ -108,7 +154,14 @@ fn solve_row(pairs: [Pair], seen: Column, xx: Integer, xy: Integer, yy: Integer)
     .mul(total(pairs, seen))
     .sub(per_x.mul(total(pairs, :original_x)))
     .sub(per_y.mul(total(pairs, :original_y)))
-  Row { per_x: per_x.mul_int(pairs.size), per_y: per_y.mul_int(pairs.size), shift }
+  row = Row { per_x: per_x.mul_int(pairs.size), per_y: per_y.mul_int(pairs.size), shift }
+  proof centered_equations_suffice(
+    row,
+    spread(pairs, :original_x, :original_y) * pairs.size,
+    pairs,
+    seen,
+  )
+  row
 }
 
 // Compares the points' standard deviations along and across the line that fits them best.
