@@ -49,6 +49,42 @@ pub fn fit(pairs: [Pair]) -> Transform fails Refusal {
   transform
 }
 
+// Landmarks on any line a x + b y = c are refused, whether they were on it at first or are now.
+pub proof fn a_line_is_refused(pairs: [Pair], a: Int, b: Int, c: Int) {
+  require a != 0 or b != 0
+  require (every pair in pairs { a * pair.original.x.units + b * pair.original.y.units == c })
+    or (every pair in pairs { a * pair.seen.x.units + b * pair.seen.y.units == c })
+
+  claim not (fit(pairs) succeeds)
+
+  if every pair in pairs { a * pair.original.x.units + b * pair.original.y.units == c } {
+    a_line_is_straight(pairs, :original_x, :original_y, a, b, c)
+  } else {
+    a_line_is_straight(pairs, :seen_x, :seen_y, a, b, c)
+  }
+}
+
+spec fn is_straight(pairs: [Pair], x: Column, y: Column) -> Bool {
+  is_twenty_to_one(exact_scatter(pairs, x, x) + exact_scatter(pairs, y, y), spread(pairs, x, y))
+}
+
+spec fn is_flat(transform: Transform) -> Bool {
+  across = squared(transform.x.per_x.value()) + squared(transform.x.per_y.value())
+  along = squared(transform.y.per_x.value()) + squared(transform.y.per_y.value())
+  is_twenty_to_one(across + along, squared(exact_area(transform)))
+}
+
+// Whether one of two squares with this sum and product is at least 400 times the other.
+spec fn is_twenty_to_one(sum: Int, product: Int) -> Bool {
+  401 * 401 * product <= 400 * squared(sum)
+}
+
+// The determinant of the linear map, times the denominator squared. A mirror's is negative.
+spec fn exact_area(transform: Transform) -> Int {
+  transform.x.per_x.value() * transform.y.per_y.value()
+    - transform.x.per_y.value() * transform.y.per_x.value()
+}
+
 // Whether no other transform has a smaller sum of squared misses.
 pub spec fn is_least_squares(transform: Transform, pairs: [Pair]) -> Bool {
   every other: Transform { misses_no_more(transform, other, pairs) }
@@ -166,6 +202,8 @@ fn solve_row(pairs: [Pair], seen: Column, xx: Integer, xy: Integer, yy: Integer)
 
 // Compares the points' standard deviations along and across the line that fits them best.
 fn is_in_line(pairs: [Pair], x: Column, y: Column) -> Bool {
+  claim result == is_straight(pairs, x, y)
+
   xx = scatter(pairs, x, x)
   xy = scatter(pairs, x, y)
   yy = scatter(pairs, y, y)
@@ -174,6 +212,8 @@ fn is_in_line(pairs: [Pair], x: Column, y: Column) -> Bool {
 
 // Whether the transform turns a circle into an ellipse that's too straight.
 fn flattens(transform: Transform) -> Bool {
+  claim result == is_flat(transform)
+
   area = signed_area(transform)
   is_too_straight(squared_length(transform.x).add(squared_length(transform.y)), area.mul(area))
 }
@@ -182,6 +222,8 @@ fn flattens(transform: Transform) -> Bool {
 // length to width, product / sum^2 is r^2 / (r^2 + 1)^2, which falls as r grows. So no root is
 // needed.
 fn is_too_straight(sum: Integer, product: Integer) -> Bool {
+  claim result == is_twenty_to_one(sum.value(), product.value())
+
   limit = too_straight * too_straight
   product.mul_int((limit + 1) * (limit + 1)).compare(sum.mul(sum).mul_int(limit)) <= 0
 }

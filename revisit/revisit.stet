@@ -91,6 +91,8 @@ pub fn Registry.reload(edit self, sightings: [Sighting]) -> Fit fails Problem | 
     @reloads == old @reloads + [sightings] and @reports_every_miss(sightings, result)
   }
 
+  claim if succeeds { result == (old self).fit(sightings) }
+
   fit = @fit(sightings)
   @reloads.push(sightings)
   fit
@@ -105,6 +107,8 @@ pub fn Registry.refit(edit self, sightings: [Sighting]) -> Fit fails Problem | R
       and @reports_every_miss(sightings, result)
   }
 
+  claim if succeeds { result == (old self).fit(sightings) }
+
   if @reloads.is_empty() { fail Problem.never_reloaded }
   fit = @fit(sightings)
   @reloads[@reloads.size - 1] = sightings
@@ -114,6 +118,7 @@ pub fn Registry.refit(edit self, sightings: [Sighting]) -> Fit fails Problem | R
 // Fits the sightings to the landmarks' original positions, and stores nothing.
 pub fn Registry.fit(self, sightings: [Sighting]) -> Fit fails Problem | Refusal {
   claim if succeeds { @reports_every_miss(sightings, result) }
+  claim if succeeds { result.transform == fitting.fit(pair_up(@marks, sightings)) }
 
   pairs = pair_up(@marks, sightings)
   transform = fitting.fit(pairs)
