@@ -173,3 +173,10 @@ test "a changed byte never leads to a panic" (position: u16, byte: u8) {
   read_back = Registry.from_json(saved) catch _ { return }
   for name, _ in read_back.marks { _ = read_back.locate(name) }
 }
+
+test "a prediction beyond the largest number is refused" {
+  var grid = sample()
+  grid.add(:spot, "far", "B2", point(Microns.units(Int.max_value()), 0))
+  _ = grid.reload(sight(at => point(at.x + 1, at.y)))
+  expect grid.locate("far") fails :out_of_range("far")
+}

@@ -1,0 +1,96 @@
+#!/usr/bin/env python3
+"""Compares the built program with a plain least-squares solver, on noisy reloads of small grids
+and of one that's far larger than any real one."""
+import json
+import math
+import os
+import random
+import subprocess
+from fractions import Fraction
+from statistics import covariance
+
+random.seed(1)
+
+
+def run(*arguments, refusal=None):
+    command = [os.environ["PROGRAM"], "grid.json", *arguments]
+    result = subprocess.run(command, capture_output=True, text=True)
+    expected = (1, f"revisit: refused: {refusal}\n") if refusal else (0, "")
+    assert (result.returncode, result.stderr) == expected, result.stderr
+    return [line.split() for line in result.stdout.splitlines()]
+
+
+def is_too_straight(positions):
+    """Compares the standard deviations along the two principal axes."""
+    xs, ys = zip(*positions)
+    xx, xy, yy = covariance(xs, xs), covariance(xs, ys), covariance(ys, ys)
+    gap = math.hypot(xx - yy, 2 * xy)
+    return math.sqrt(xx + yy + gap) >= 20 * math.sqrt(xx + yy - gap)
+
+
+def solve(originals, targets):
+    """Solves the normal equations for one coordinate by Gauss-Jordan elimination."""
+    data = [(x, y, 1, target) for (x, y), target in zip(originals, targets)]
+    rows = [[Fraction(sum(item[i] * item[j] for item in data)) for j in range(4)] for i in range(3)]
+    for i in range(3):
+        rows[i] = [value / rows[i][i] for value in rows[i]]
+        for other in {0, 1, 2} - {i}:
+            rows[other] = [a - rows[other][i] * b for a, b in zip(rows[other], rows[i])]
+    return [row[3] for row in rows]
+
+
+def scatter(prefix, count):
+    """Returns named positions, in nanometers, across a 3 mm grid."""
+    return {
+        f"{prefix}{i}": tuple(random.randint(-1_500_000, 1_500_000) for _ in "xy")
+        for i in range(count)
+    }
+
+
+def reload(positions):
+    angle = random.uniform(-math.pi, math.pi)
+    cos, sin = math.cos(angle), math.sin(angle)
+    return [
+        (round(random.gauss(x * cos - y * sin + 90_000, 800)),
+         round(random.gauss(x * sin + y * cos - 40_000, 800)))
+        for x, y in positions
+    ]
+
+
+def check(landmark_count, spot_count):
+    landmarks, spots = scatter("l", landmark_count), scatter("s", spot_count)
+    marks = {
+        name: {"kind": kind, "square": "A1", "position": {"x": x / 1000, "y": y / 1000}, "load": 1}
+        for kind, group in [("landmark", landmarks), ("spot", spots)]
+        for name, (x, y) in group.items()
+    }
+    with open("grid.json", "w") as file:
+        json.dump({"marks": marks, "reloads": []}, file)
+
+    for _ in range(2):
+        seen = reload(landmarks.values())
+        fit = [solve(landmarks.values(), targets) for targets in zip(*seen)]
+        expected = {
+            name: [round(a * x + b * y + c) for a, b, c in fit]
+            for name, (x, y) in {**landmarks, **spots}.items()
+        }
+
+        operands = [f"{name}={x / 1000},{y / 1000}" for name, (x, y) in zip(landmarks, seen)]
+        if is_too_straight(landmarks.values()):
+            reason = "the landmarks' original positions lie on or near one line"
+            run("reload", *operands, refusal=reason)
+            continue
+
+        misses = run("reload", *operands)[2:2 + landmark_count]
+        assert misses == [
+            [name, f"{math.dist(position, expected[name]) / 1000:.3f}"]
+            for name, position in zip(landmarks, seen)
+        ]
+
+        located = {row[0]: [Fraction(cell) * 1000 for cell in row[3:]] for row in run("locate")[1:]}
+        assert located == expected
+
+
+for count in [*range(3, 13)] + [3] * 30:
+    check(count, 20)
+check(2000, 50_000)
