@@ -15,19 +15,18 @@ pub fn marks(registry: Registry) -> Text {
 // Lists every mark if there are no names.
 pub fn locations(registry: Registry, names: [Text]) -> Text {
   var rows: List<List<Text>> = [["name", "kind", "square", "x", "y"]]
-  if names.is_empty() {
-    for name, _ in registry.marks { rows.push(location(registry, name)) }
+  wanted: List<Text> = if names.is_empty() {
+    registry.marks.map((name, _) => "{name}")
   } else {
-    for name in names { rows.push(location(registry, name)) }
+    copy names
+  }
+
+  for index, at in registry.locate_each(wanted) {
+    mark = registry.marks.get(wanted[index]) else panic("this mark was just located")
+    rows.push([wanted[index], mark.kind.name, mark.square, "{at.x}", "{at.y}"])
   }
 
   unicode.format_table(rows, [:left, :left, :left, :right, :right])
-}
-
-fn location(registry: Registry, name: Str) -> List<Text> {
-  at = registry.locate(name)
-  mark = registry.marks.get(name) else panic("locate found this mark")
-  [name, mark.kind.name, mark.square, "{at.x}", "{at.y}"]
 }
 
 pub fn fit(accepted: Fit, load: Int) -> Text {
