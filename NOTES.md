@@ -11,3 +11,12 @@
 4. An accepted fit is the least-squares one: no affine transform misses my landmarks by less.
 5. Errors don't pile up. Where a spot is predicted doesn't depend on the reloads between the one in which I noted it and the latest.
 6. Each accepted fit tells me how far every landmark that I gave it misses.
+
+## Other rules
+- Spots and landmarks share one set of names, which are compared exactly. A name or a grid square is any text that isn't blank, and a square is only a label.
+- A mark can't be changed or removed. Leave a mistyped landmark out of the fits.
+- A position with a digit beyond the third decimal place is refused, and not rounded, since it may be in the wrong unit.
+- A fit that would squash the grid by 20 to 1 or more is refused too, since its predictions would lie near one line. Swapping two landmarks can cause that.
+- A fit is refused if it names a landmark twice, or names something that isn't one.
+- A refused reload isn't recorded, so a mark that's noted next counts as part of the load before it.
+- Only `new` creates a file, and it never replaces one.
