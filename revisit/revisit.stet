@@ -143,7 +143,13 @@ pub spec fn Registry.reports_every_miss(self, sightings: [Sighting], fit: Fit) -
 }
 
 // Predicts where a spot or a landmark is in the current load.
-pub fn Registry.locate(self, name: Str) -> Point fails Problem { @predict(name, @transforms()) }
+pub fn Registry.locate(self, name: Str) -> Point fails Problem {
+  claim if @marks.get(name) is some(mark) and mark.load == @reloads.size + 1 {
+    succeeds and result == mark.position
+  }
+
+  @predict(name, @transforms())
+}
 
 // The same for many marks. It's much faster, since it works out the fits only once.
 pub fn Registry.locate_each(self, names: [Text]) -> List<Point> fails Problem {
