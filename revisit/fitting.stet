@@ -5,7 +5,7 @@ pub module
 part fitting_lemmas
 
 import big { Integer }
-import ./geometry { Point, Row, Transform, determinant }
+import ./geometry { Affine, AffineRow, Point, Row, Transform, determinant }
 
 // Where one landmark was at first, and where it's seen now.
 pub data Pair { original: Point, seen: Point }
@@ -33,6 +33,25 @@ pub fn fit(pairs: [Pair]) -> Transform fails Refusal {
     result.denominator.value() > 0 and is_least_squares(result, pairs)
   }
 
+  // Good landmarks are accepted, and any others are refused with the first reason that applies.
+  claim succeeds == are_good(pairs)
+  claim if pairs.size < 3 {
+    fails :too_few(pairs.size)
+  } else if is_straight(pairs, :original_x, :original_y) {
+    fails :originals_in_line
+  } else if is_straight(pairs, :seen_x, :seen_y) {
+    fails :sightings_in_line
+  } else if is_flat(best_fit(pairs)) {
+    fails :flattened
+  } else if best_fit(pairs).area() < 0 {
+    fails :mirrored
+  }
+
+  // An accepted transform never mirrors the grid, and can always be undone.
+  claim if succeeds {
+    result.exact() == best_fit(pairs) and result.exact().area() > 0
+  }
+
   if pairs.size < 3 { fail :too_few(pairs.size) }
   if is_in_line(pairs, :original_x, :original_y) { fail :originals_in_line }
   if is_in_line(pairs, :seen_x, :seen_y) { fail :sightings_in_line }
@@ -41,11 +60,10 @@ pub fn fit(pairs: [Pair]) -> Transform fails Refusal {
 
   // This comes first, since noise decides whether a nearly flat fit is mirrored.
   if flattens(transform) { fail :flattened }
-  if signed_area(transform).negative { fail :mirrored }
-  prove every other: Transform { misses_no_more(transform, other, pairs) } by {
-    normal_equations_are_best(transform, other, pairs)
-  }
 
+  // A transform with no area counts as flat.
+  prove transform.exact().area() != 0
+  if signed_area(transform).negative { fail :mirrored }
   transform
 }
 
@@ -64,14 +82,23 @@ pub proof fn a_line_is_refused(pairs: [Pair], a: Int, b: Int, c: Int) {
   }
 }
 
+// Whether there's no reason to refuse these landmarks.
+pub spec fn are_good(pairs: [Pair]) -> Bool {
+  pairs.size >= 3
+    and not is_straight(pairs, :original_x, :original_y)
+    and not is_straight(pairs, :seen_x, :seen_y)
+    and not is_flat(best_fit(pairs))
+    and best_fit(pairs).area() > 0
+}
+
 spec fn is_straight(pairs: [Pair], x: Column, y: Column) -> Bool {
   is_twenty_to_one(exact_scatter(pairs, x, x) + exact_scatter(pairs, y, y), spread(pairs, x, y))
 }
 
-spec fn is_flat(transform: Transform) -> Bool {
-  across = squared(transform.x.per_x.value()) + squared(transform.x.per_y.value())
-  along = squared(transform.y.per_x.value()) + squared(transform.y.per_y.value())
-  is_twenty_to_one(across + along, squared(exact_area(transform)))
+spec fn is_flat(map: Affine) -> Bool {
+  lengths =
+    squared(map.x.per_x) + squared(map.x.per_y) + squared(map.y.per_x) + squared(map.y.per_y)
+  is_twenty_to_one(lengths, squared(map.area()))
 }
 
 // Whether one of two squares with this sum and product is at least 400 times the other.
@@ -79,10 +106,27 @@ spec fn is_twenty_to_one(sum: Int, product: Int) -> Bool {
   401 * 401 * product <= 400 * squared(sum)
 }
 
-// The determinant of the linear map, times the denominator squared. A mirror's is negative.
-spec fn exact_area(transform: Transform) -> Int {
-  transform.x.per_x.value() * transform.y.per_y.value()
-    - transform.x.per_y.value() * transform.y.per_x.value()
+// The least-squares transform, by Cramer's rule. `solve` is proved to give it, and to miss least.
+pub spec fn best_fit(pairs: [Pair]) -> Affine {
+  Affine {
+    x: best_row(pairs, :seen_x),
+    y: best_row(pairs, :seen_y),
+    denominator: spread(pairs, :original_x, :original_y) * pairs.size,
+  }
+}
+
+spec fn best_row(pairs: [Pair], seen: Column) -> AffineRow {
+  xx = exact_scatter(pairs, :original_x, :original_x)
+  xy = exact_scatter(pairs, :original_x, :original_y)
+  yy = exact_scatter(pairs, :original_y, :original_y)
+  with_x = exact_scatter(pairs, :original_x, seen)
+  with_y = exact_scatter(pairs, :original_y, seen)
+  per_x = with_x * yy - xy * with_y
+  per_y = xx * with_y - with_x * xy
+  shift = spread(pairs, :original_x, :original_y) * exact_total(pairs, seen)
+    - per_x * exact_total(pairs, :original_x)
+    - per_y * exact_total(pairs, :original_y)
+  AffineRow { per_x: per_x * pairs.size, per_y: per_y * pairs.size, shift }
 }
 
 // Whether no other transform has a smaller sum of squared misses.
@@ -155,24 +199,30 @@ fn scatter(pairs: [Pair], a: Column, b: Column) -> Integer {
 
 // Solves the normal equations by Cramer's rule.
 fn solve(pairs: [Pair]) -> Transform {
-  claim result.denominator.value() == spread(pairs, :original_x, :original_y) * pairs.size
-  claim meets_normal_equations(result.x, result.denominator.value(), pairs, :seen_x)
-  claim meets_normal_equations(result.y, result.denominator.value(), pairs, :seen_y)
+  claim result.exact() == best_fit(pairs)
+  claim is_least_squares(result, pairs)
 
   xx = scatter(pairs, :original_x, :original_x)
   xy = scatter(pairs, :original_x, :original_y)
   yy = scatter(pairs, :original_y, :original_y)
-  Transform {
+  transform = Transform {
     x: solve_row(pairs, :seen_x, xx, xy, yy),
     y: solve_row(pairs, :seen_y, xx, xy, yy),
     denominator: determinant(xx, xy, xy, yy).mul_int(pairs.size),
   }
+
+  prove every other: Transform { misses_no_more(transform, other, pairs) } by {
+    normal_equations_are_best(transform, other, pairs)
+  }
+
+  transform
 }
 
 fn solve_row(pairs: [Pair], seen: Column, xx: Integer, xy: Integer, yy: Integer) -> Row {
   proved require xx.value() == exact_scatter(pairs, :original_x, :original_x)
   proved require xy.value() == exact_scatter(pairs, :original_x, :original_y)
   proved require yy.value() == exact_scatter(pairs, :original_y, :original_y)
+  claim result.exact() == best_row(pairs, seen)
   claim meets_normal_equations(
     result,
     spread(pairs, :original_x, :original_y) * pairs.size,
@@ -212,7 +262,7 @@ fn is_in_line(pairs: [Pair], x: Column, y: Column) -> Bool {
 
 // Whether the transform turns a circle into an ellipse that's too straight.
 fn flattens(transform: Transform) -> Bool {
-  claim result == is_flat(transform)
+  claim result == is_flat(transform.exact())
 
   area = signed_area(transform)
   is_too_straight(squared_length(transform.x).add(squared_length(transform.y)), area.mul(area))

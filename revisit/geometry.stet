@@ -26,6 +26,21 @@ pub spec fn Row.at(self, point: Point) -> Int {
 // A linear map plus a shift, as two rows over one denominator.
 pub data Transform { x: Row, y: Row, denominator: Integer }
 
+// A Row and a Transform as plain numbers of any size, for claims.
+pub spec data AffineRow { per_x: Int, per_y: Int, shift: Int }
+pub spec data Affine { x: AffineRow, y: AffineRow, denominator: Int }
+
+pub spec fn Row.exact(self) -> AffineRow {
+  AffineRow { per_x: @per_x.value(), per_y: @per_y.value(), shift: @shift.value() }
+}
+
+pub spec fn Transform.exact(self) -> Affine {
+  Affine { x: @x.exact(), y: @y.exact(), denominator: @denominator.value() }
+}
+
+// The determinant of the linear map, times the denominator squared. A mirror's is negative.
+pub spec fn Affine.area(self) -> Int { @x.per_x * @y.per_y - @x.per_y * @y.per_x }
+
 // Whether `length` is within half a nanometer of numerator / denominator nanometers.
 pub spec fn is_nearest(length: Microns, numerator: Int, denominator: Int) -> Bool {
   -denominator <= 2 * (length.units * denominator - numerator) <= denominator
