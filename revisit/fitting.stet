@@ -142,8 +142,12 @@ spec fn misses_no_more(one: Transform, other: Transform, pairs: [Pair]) -> Bool 
 // The sum of the squared misses, times the square of the transform's denominator.
 spec fn squared_misses(transform: Transform, pairs: [Pair]) -> Int {
   denominator = transform.denominator.value()
-  pairs.sum(pair => squared(transform.x.at(pair.original) - denominator * pair.seen.x.units))
-    + pairs.sum(pair => squared(transform.y.at(pair.original) - denominator * pair.seen.y.units))
+  pairs.sum(
+    pair => squared(transform.x.exact().at(pair.original) - denominator * pair.seen.x.units)
+  )
+    + pairs.sum(
+      pair => squared(transform.y.exact().at(pair.original) - denominator * pair.seen.y.units)
+    )
 }
 
 spec fn squared(n: Int) -> Int { n * n }

@@ -3,7 +3,7 @@ part of fitting
 
 // How far a row misses one pair, times the denominator.
 spec fn residual(row: Row, denominator: Int, pair: Pair, seen: Column) -> Int {
-  row.at(pair.original) - denominator * pair.nanometers(seen)
+  row.exact().at(pair.original) - denominator * pair.nanometers(seen)
 }
 
 spec fn squared_residuals(row: Row, denominator: Int, pairs: [Pair], seen: Column) -> Int {

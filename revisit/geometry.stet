@@ -2,6 +2,8 @@
 // that of its answer, to the nanometer.
 pub module
 
+part geometry_spec
+
 import big { Integer }
 
 // A length in micrometers, to the nanometer.
@@ -19,58 +21,37 @@ pub fn Point.distance_to(self, other: Point) -> F64 {
 // The numerator of one coordinate of a transform: per_x * x + per_y * y + shift, in nanometers.
 pub data Row { per_x: Integer, per_y: Integer, shift: Integer }
 
-pub spec fn Row.at(self, point: Point) -> Int {
-  @per_x.value() * point.x.units + @per_y.value() * point.y.units + @shift.value()
-}
-
 // A linear map plus a shift, as two rows over one denominator.
 pub data Transform { x: Row, y: Row, denominator: Integer }
 
-// A Row and a Transform as plain numbers of any size, for claims.
-pub spec data AffineRow { per_x: Int, per_y: Int, shift: Int }
-pub spec data Affine { x: AffineRow, y: AffineRow, denominator: Int }
-
-pub spec fn Row.exact(self) -> AffineRow {
-  AffineRow { per_x: @per_x.value(), per_y: @per_y.value(), shift: @shift.value() }
-}
-
-pub spec fn Transform.exact(self) -> Affine {
-  Affine { x: @x.exact(), y: @y.exact(), denominator: @denominator.value() }
-}
-
-// The determinant of the linear map, times the denominator squared. A mirror's is negative.
-pub spec fn Affine.area(self) -> Int { @x.per_x * @y.per_y - @x.per_y * @y.per_x }
-
-// Whether `length` is within half a nanometer of numerator / denominator nanometers.
-pub spec fn is_nearest(length: Microns, numerator: Int, denominator: Int) -> Bool {
-  -denominator <= 2 * (length.units * denominator - numerator) <= denominator
-}
-
-// Whether the transform takes `from` to `to`, to the nearest nanometer.
-pub spec fn Transform.takes(self, from: Point, to: Point) -> Bool {
-  is_nearest(to.x, @x.at(from), @denominator.value())
-    and is_nearest(to.y, @y.at(from), @denominator.value())
-}
-
 // Returns where a point goes, or none if that's more than Microns can hold or the denominator is 0.
 pub fn Transform.apply(self, point: Point) -> Point? {
-  claim if result is some(moved) and @denominator.value() > 0 { @takes(point, moved) }
+  claim if @denominator.value() > 0 { result == @exact().image(point) }
 
   Point { x: try @x.apply(point, @denominator), y: try @y.apply(point, @denominator) }
 }
 
 fn Row.apply(self, point: Point, denominator: Integer) -> Microns? {
-  claim if result is some(length) and denominator.value() > 0 {
-    is_nearest(length, @at(point), denominator.value())
-  }
+  claim if denominator.value() > 0 { result == nearest(@exact().at(point), denominator.value()) }
 
   numerator = @per_x.mul_int(point.x.units).add(@per_y.mul_int(point.y.units)).add(@shift)
   nanometers = try numerator.div_rounded(denominator, :half_even)
+  prove if denominator.value() > 0 {
+    nanometers.value() == rounded(numerator.value(), denominator.value())
+  } by {
+    only_one_is_nearest(nanometers.value(), numerator.value(), denominator.value())
+  }
+
   Microns.units(try nanometers.to_int())
 }
 
 // Returns the transform that undoes this one. If there is none, the result's denominator is 0.
 pub fn Transform.inverse(self) -> Transform {
+  claim result.exact() == @exact().inverse()
+  claim result.denominator.value() == @exact().area()
+  claim result.exact().after(@exact()).is_identity()
+    and @exact().after(result.exact()).is_identity()
+
   Transform {
     x: Row {
       per_x: @y.per_y.mul(@denominator),

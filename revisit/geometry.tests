@@ -26,6 +26,12 @@ test "an answer is rounded to the nearest nanometer" {
   expect third.apply(Point { x: 1, y: -2 }) == Point { x: 0.333, y: -0.667 }
 }
 
+test "a tie is rounded to the even nanometer" {
+  half = transform(row(1, 0, 0), row(0, 1, 0), 2)
+  expect half.apply(Point { x: 0.001, y: 0.003 }) == Point { x: 0, y: 0.002 }
+  expect half.apply(Point { x: -0.001, y: -0.003 }) == Point { x: 0, y: -0.002 }
+}
+
 test "an answer that's too large is none" {
   double = transform(row(2, 0, 0), row(0, 2, 0), 1)
   expect double.apply(Point { x: 0, y: Microns.units(Int.max_value()) }) is none

@@ -138,7 +138,7 @@ pub spec fn Registry.reports_every_miss(self, sightings: [Sighting], fit: Fit) -
     miss.name == sightings[at].name
       and miss.seen == sightings[at].position
       and @marks.get(miss.name) is some(mark)
-      and fit.transform.takes(mark.position, miss.predicted)
+      and fit.transform.exact().takes(mark.position, miss.predicted)
   }
 }
 
