@@ -1,9 +1,11 @@
 // Remembers spots on a microscope specimen grid, and finds them again after the grid is reloaded.
 pub module
 
+part revisit_spec
+
 import json { Json }
-import ./fitting { Pair }
-import ./geometry
+import ./fitting { Pair, are_good, best_fit, is_least_squares }
+import ./geometry { Affine }
 
 pub type Microns = geometry.Microns
 pub type Point = geometry.Point
@@ -86,6 +88,9 @@ pub fn Registry.add(edit self, kind: Kind, name: Label, square: Label, position:
 
 // Starts a new load, given where some or all of the landmarks are now.
 pub fn Registry.reload(edit self, sightings: [Sighting]) -> Fit fails Problem | Refusal {
+  claim succeeds == can_fit(@marks, sightings)
+  claim if (old self).fit(sightings) fails reason { fails reason }
+  claim identical(@marks, old @marks)
   claim if fails { identical(self, old self) }
   claim if succeeds {
     @reloads == old @reloads + [sightings] and @reports_every_miss(sightings, result)
@@ -101,6 +106,14 @@ pub fn Registry.reload(edit self, sightings: [Sighting]) -> Fit fails Problem | 
 // Replaces the current load's sightings, to correct or add to them while the grid stays in place.
 // Unlike another reload, it doesn't leave the spots noted in this load tied to the worse fit.
 pub fn Registry.refit(edit self, sightings: [Sighting]) -> Fit fails Problem | Refusal {
+  claim succeeds == (@reloads.size > 0 and can_fit(@marks, sightings))
+  claim if @reloads.size == 0 {
+    fails Problem.never_reloaded
+  } else if (old self).fit(sightings) fails reason {
+    fails reason
+  }
+
+  claim identical(@marks, old @marks)
   claim if fails { identical(self, old self) }
   claim if succeeds {
     @reloads == (old @reloads).with_item_at(@reloads.size - 1, sightings)
@@ -117,8 +130,19 @@ pub fn Registry.refit(edit self, sightings: [Sighting]) -> Fit fails Problem | R
 
 // Fits the sightings to the landmarks' original positions, and stores nothing.
 pub fn Registry.fit(self, sightings: [Sighting]) -> Fit fails Problem | Refusal {
+  claim succeeds == can_fit(@marks, sightings)
   claim if succeeds { @reports_every_miss(sightings, result) }
   claim if succeeds { result.transform == fitting.fit(pair_up(@marks, sightings)) }
+  claim if succeeds {
+    result.transform.exact() == fit_of(@marks, sightings)
+      and is_least_squares(result.transform, pairs_of(@marks, sightings))
+  }
+
+  // A refusal is passed on with its reason.
+  claim if pair_up(@marks, sightings) fails problem { fails Problem(given) and given == problem }
+  claim if pair_up(@marks, sightings) returns pairs and fitting.fit(pairs) fails refusal {
+    fails Refusal(given) and given == refusal
+  }
 
   pairs = pair_up(@marks, sightings)
   transform = fitting.fit(pairs)
@@ -129,17 +153,6 @@ pub fn Registry.fit(self, sightings: [Sighting]) -> Fit fails Problem | Refusal 
   }
 
   Fit { transform, misses }
-}
-
-// Whether the fit has a miss for each sighting, which compares it with where the transform puts
-// that landmark's original position.
-pub spec fn Registry.reports_every_miss(self, sightings: [Sighting], fit: Fit) -> Bool {
-  fit.misses.size == sightings.size and every at, miss in fit.misses {
-    miss.name == sightings[at].name
-      and miss.seen == sightings[at].position
-      and @marks.get(miss.name) is some(mark)
-      and fit.transform.exact().takes(mark.position, miss.predicted)
-  }
 }
 
 // Predicts where a spot or a landmark is in the current load.
@@ -204,16 +217,22 @@ fn accepted_transform(marks: Map<Label, Mark>, sightings: [Sighting]) -> Transfo
 }
 
 fn pair_up(marks: Map<Label, Mark>, sightings: [Sighting]) -> List<Pair> fails Problem {
-  claim if succeeds {
-    result.size == sightings.size and every at, pair in result {
-      marks.get(sightings[at].name) is some(mark)
-        and mark.kind == :landmark
-        and pair == Pair { original: mark.position, seen: sightings[at].position }
-    }
+  claim succeeds == are_distinct_landmarks(marks, sightings)
+  claim if succeeds { result == pairs_of(marks, sightings) }
+  claim if fails :not_a_landmark(name) {
+    not is_landmark(marks, name) and any sighting in sightings { sighting.name == name }
+  } else if fails {
+    fails :sighted_twice(name) and sightings.count(sighting => sighting.name == name) >= 2
   }
 
   var pairs = List<Pair>(), names = Set<Text>()
-  for sighting in sightings {
+  for at, sighting in sightings {
+    invariant every name in names {
+      any earlier in 0..at { sightings[earlier].name == name }
+    }
+
+    invariant every earlier in 0..at { names.has(sightings[earlier].name) }
+
     mark = marks.get(sighting.name) else fail :not_a_landmark(sighting.name)
     if mark.kind != :landmark { fail :not_a_landmark(sighting.name) }
     if names.has(sighting.name) { fail :sighted_twice(sighting.name) }
