@@ -57,6 +57,9 @@ pub type Registry {
   pub readonly marks: Map<Label, Mark>,
   pub readonly reloads: List<List<Sighting>>,
 }
+  // Every stored reload still fits, and every mark was noted in a load that there has been.
+  claim is_sound(@marks, @reloads)
+
   // No mark is ever overwritten or lost.
   claim every method {
     every name, mark in old @marks { @marks.get(name) == mark }
@@ -84,6 +87,9 @@ pub fn Registry.add(edit self, kind: Kind, name: Label, square: Label, position:
   // then inherit.
   if kind == :landmark and not @reloads.is_empty() { fail :late_landmark }
   @marks[name] = Mark { kind, square, position, load: @load() }
+  prove every sightings in @reloads { can_fit(@marks, sightings) } by {
+    more_marks_change_no_fit(old @marks, @marks, sightings)
+  }
 }
 
 // Starts a new load, given where some or all of the landmarks are now.
@@ -144,7 +150,13 @@ pub fn Registry.fit(self, sightings: [Sighting]) -> Fit fails Problem | Refusal 
     fails Refusal(given) and given == refusal
   }
 
-  pairs = pair_up(@marks, sightings)
+  fit_landmarks(@marks, sightings)
+}
+
+fn fit_landmarks(marks: Map<Label, Mark>, sightings: [Sighting]) -> Fit fails Problem | Refusal {
+  claim succeeds == can_fit(marks, sightings)
+
+  pairs = pair_up(marks, sightings)
   transform = fitting.fit(pairs)
   var misses = List<Miss>()
   for at, sighting in sightings {
@@ -213,6 +225,8 @@ pub proof fn other_reloads_are_ignored(a: Registry, b: Registry, name: Str) {
 }
 
 fn accepted_transform(marks: Map<Label, Mark>, sightings: [Sighting]) -> Transform {
+  proved require can_fit(marks, sightings)
+
   fitting.fit(pair_up(marks, sightings)) catch _ { panic("only sightings that fit are stored") }
 }
 
@@ -243,8 +257,10 @@ fn pair_up(marks: Map<Label, Mark>, sightings: [Sighting]) -> List<Pair> fails P
   pairs
 }
 
-// This isn't pub, so that a caller can't read a registry without the checks in `from_json`.
-Registry is Json { is_saved = true }
+// What a file holds. It only becomes a Registry once `from_json` has checked it.
+data Saved { marks: Map<Label, Mark>, reloads: List<List<Sighting>> }
+
+Saved is Json { is_saved = true }
 
 pub data Damaged { reason: Text }
 
@@ -252,21 +268,38 @@ pub Damaged is Shown {
   fn text(self) -> Text { "the registry is damaged: {@reason}" }
 }
 
-pub fn Registry.to_json(self) -> Text { json.encode(self) }
+pub fn Registry.to_json(self) -> Text { json.encode(Saved { marks: @marks, reloads: @reloads }) }
 
 // Reads what `to_json` wrote, and refuses a registry that the methods here couldn't have made.
-pub fn Registry.from_json(saved: [u8]) -> Registry fails Damaged {
-  registry = json.decode_saved<Registry>(saved) catch e { fail Damaged { reason: "{e}" } }
-  for name, mark in registry.marks {
-    last_load = if mark.kind == :landmark { 1 } else { registry.load() }
+pub fn Registry.from_json(contents: [u8]) -> Registry fails Damaged {
+  claim if json.decode_saved<Saved>(contents) returns saved {
+    succeeds == is_sound(saved.marks, saved.reloads)
+      and if succeeds {
+        identical(result.marks, saved.marks) and result.reloads == saved.reloads
+      }
+  } else {
+    fails
+  }
+
+  saved = json.decode_saved<Saved>(contents) catch e { fail Damaged { reason: "{e}" } }
+  for name, mark in saved.marks {
+    invariant every other, done in saved.marks {
+      _rest.has(other) or has_a_load(done, saved.reloads.size)
+    }
+
+    last_load = if mark.kind == :landmark { 1 } else { saved.reloads.size + 1 }
     if not (1 <= mark.load <= last_load) {
       fail Damaged { reason: "{name} can't have been noted in load {mark.load}" }
     }
   }
 
-  for at, sightings in registry.reloads {
-    _ = registry.fit(sightings) catch e { fail Damaged { reason: "load {at + 2}: {e}" } }
+  for at, sightings in saved.reloads {
+    invariant every done in 0..at { can_fit(saved.marks, saved.reloads[done]) }
+
+    _ = fit_landmarks(saved.marks, sightings) catch e {
+      fail Damaged { reason: "load {at + 2}: {e}" }
+    }
   }
 
-  registry
+  Registry { marks: saved.marks, reloads: saved.reloads }
 }

@@ -1,6 +1,16 @@
 // The terms in which claims describe a registry. None of this runs.
 part of revisit
 
+spec fn is_sound(marks: Map<Label, Mark>, reloads: [List<Sighting>]) -> Bool {
+  (every sightings in reloads { can_fit(marks, sightings) })
+    and every _, mark in marks { has_a_load(mark, reloads.size) }
+}
+
+// Whether the mark could have been noted by now. A landmark is always from the first load.
+spec fn has_a_load(mark: Mark, reload_count: Int) -> Bool {
+  1 <= mark.load <= reload_count + 1 and (mark.kind == :spot or mark.load == 1)
+}
+
 // Whether these sightings should be accepted. The last condition only rules out a fit that would
 // put a landmark millions of kilometers away.
 pub spec fn can_fit(marks: Map<Label, Mark>, sightings: [Sighting]) -> Bool {
@@ -43,4 +53,17 @@ pub spec fn Registry.reports_every_miss(self, sightings: [Sighting], fit: Fit) -
       and @marks.get(miss.name) is some(mark)
       and fit.transform.exact().takes(mark.position, miss.predicted)
   }
+}
+
+proof fn more_marks_change_no_fit(
+  was: Map<Label, Mark>,
+  now: Map<Label, Mark>,
+  sightings: [Sighting],
+) {
+  require can_fit(was, sightings) and every name, mark in was { now.get(name) == mark }
+  claim pairs_of(now, sightings) == pairs_of(was, sightings)
+  claim can_fit(now, sightings)
+
+  prove every sighting in sightings { now.get(sighting.name) == was.get(sighting.name) }
+  prove pairs_of(now, sightings) == pairs_of(was, sightings)
 }
