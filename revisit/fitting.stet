@@ -84,6 +84,8 @@ pub proof fn a_line_is_refused(pairs: [Pair], a: Int, b: Int, c: Int) {
 
 // Whether there's no reason to refuse these landmarks.
 pub spec fn are_good(pairs: [Pair]) -> Bool {
+  claim if result { best_fit(pairs).denominator > 0 }
+
   pairs.size >= 3
     and not is_straight(pairs, :original_x, :original_y)
     and not is_straight(pairs, :seen_x, :seen_y)

@@ -173,13 +173,22 @@ pub fn Registry.locate(self, name: Str) -> Point fails Problem {
     succeeds and result == mark.position
   }
 
+  claim if not @marks.has(name) {
+    fails :no_such_mark(name)
+  } else if @prediction(name) is some(position) {
+    succeeds and result == position
+  } else {
+    fails :out_of_range(name)
+  }
+
   @predict(name, @transforms())
 }
 
 // The same for many marks. It's much faster, since it works out the fits only once.
 pub fn Registry.locate_each(self, names: [Text]) -> List<Point> fails Problem {
+  claim succeeds == every name in names { @prediction(name) is not none }
   claim if succeeds {
-    result.size == names.size and every at, name in names { result[at] == @locate(name) }
+    result.size == names.size and every at, name in names { result[at] == @prediction(name) }
   }
 
   transforms = @transforms()
@@ -189,14 +198,25 @@ pub fn Registry.locate_each(self, names: [Text]) -> List<Point> fails Problem {
 // The transform of each reload, in order.
 fn Registry.transforms(self) -> List<Transform> {
   claim result.size == @reloads.size
-  claim every at, transform in result { transform == accepted_transform(@marks, @reloads[at]) }
+  claim every at, transform in result { transform.exact() == fit_of(@marks, @reloads[at]) }
 
   @reloads.map(sightings => accepted_transform(@marks, sightings))
 }
 
 fn Registry.predict(self, name: Str, transforms: [Transform]) -> Point fails Problem {
+  proved require transforms.size == @reloads.size
+  proved require every at, transform in transforms {
+    transform.exact() == fit_of(@marks, @reloads[at])
+  }
+
+  claim if @prediction(name) is some(position) { succeeds and result == position } else { fails }
+
   mark = @marks.get(name) else fail :no_such_mark(name)
   if mark.load == @load() { return mark.position }
+
+  prove every transform in transforms {
+    transform.denominator.value() > 0 and transform.exact().area() > 0
+  }
 
   // Every fit starts from the first load, so no prediction goes through more than two.
   original = if mark.load == 1 {
@@ -205,6 +225,7 @@ fn Registry.predict(self, name: Str, transforms: [Transform]) -> Point fails Pro
     transforms[mark.load - 2].inverse().apply(mark.position) else fail :out_of_range(name)
   }
 
+  prove @prediction(name) == transforms[@reloads.size - 1].exact().image(original)
   transforms[@reloads.size - 1].apply(original) else fail :out_of_range(name)
 }
 
@@ -215,17 +236,17 @@ pub proof fn other_reloads_are_ignored(a: Registry, b: Registry, name: Str) {
 
   spec load = a.marks[name].load
 
-  require 1 <= load <= a.reloads.size and load <= b.reloads.size
+  require load <= a.reloads.size and load <= b.reloads.size
   require load == 1 or a.reloads[load - 2] == b.reloads[load - 2]
   require a.reloads.last() == b.reloads.last()
 
-  claim if a.locate(name) returns position and b.transforms() returns _ {
-    b.locate(name) == position
-  }
+  claim a.prediction(name) == b.prediction(name)
+  claim if a.locate(name) returns position { b.locate(name) == position }
 }
 
 fn accepted_transform(marks: Map<Label, Mark>, sightings: [Sighting]) -> Transform {
   proved require can_fit(marks, sightings)
+  claim result.exact() == fit_of(marks, sightings)
 
   fitting.fit(pair_up(marks, sightings)) catch _ { panic("only sightings that fit are stored") }
 }
