@@ -1,6 +1,9 @@
 // Remembers spots on a microscope specimen grid, and finds them again after the grid is reloaded.
 pub module
 
+// This covers the whole library, and any file that `from_json` is given.
+must not panic
+
 part revisit_spec
 
 import json { Json }
@@ -248,7 +251,7 @@ fn accepted_transform(marks: Map<Label, Mark>, sightings: [Sighting]) -> Transfo
   proved require can_fit(marks, sightings)
   claim result.exact() == fit_of(marks, sightings)
 
-  fitting.fit(pair_up(marks, sightings)) catch _ { panic("only sightings that fit are stored") }
+  fitting.fit(pair_up(marks, sightings)) catch _ { never }
 }
 
 fn pair_up(marks: Map<Label, Mark>, sightings: [Sighting]) -> List<Pair> fails Problem {
