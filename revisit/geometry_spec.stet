@@ -26,6 +26,13 @@ pub spec fn Affine.takes(self, from: Point, to: Point) -> Bool {
     and is_nearest(to.y.units, @y.at(from), @denominator)
 }
 
+// The same, with no rounding.
+pub spec fn Affine.takes_exactly(self, from: Point, to: Point) -> Bool {
+  @denominator > 0
+    and @x.at(from) == @denominator * to.x.units
+    and @y.at(from) == @denominator * to.y.units
+}
+
 // Where the map takes a point, or none if that's more than a Point can hold.
 pub spec fn Affine.image(self, point: Point) -> Point? {
   claim if result is some(moved) { @takes(point, moved) }
@@ -65,6 +72,16 @@ proof fn only_one_is_nearest(whole: Int, numerator: Int, denominator: Int) {
   below = numerator.floor_div(denominator)
   prove below <= whole <= below + 1
   prove whole == rounded(numerator, denominator) by { cases whole == below }
+}
+
+// Whether two maps are the same fractions.
+pub spec fn Affine.is_same_map(self, other: Affine) -> Bool {
+  @x.times(other.denominator) == other.x.times(@denominator)
+    and @y.times(other.denominator) == other.y.times(@denominator)
+}
+
+pub spec fn AffineRow.times(self, factor: Int) -> AffineRow {
+  AffineRow { per_x: @per_x * factor, per_y: @per_y * factor, shift: @shift * factor }
 }
 
 // The map that applies `first` and then this one, with no rounding.
