@@ -2,7 +2,7 @@
 // that of its answer, to the nanometer.
 pub module
 
-part geometry_spec
+part geometry_spec, geometry_lemmas
 
 import big { Integer }
 

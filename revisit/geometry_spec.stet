@@ -58,20 +58,11 @@ spec fn nearest(numerator: Int, denominator: Int) -> Microns? {
 spec fn rounded(numerator: Int, denominator: Int) -> Int {
   require denominator > 0
   claim is_nearest(result, numerator, denominator)
+  claim -denominator < 2 * (result * denominator - numerator) < denominator or result % 2 == 0
 
   below = numerator.floor_div(denominator)
   excess = 2 * (numerator - below * denominator) - denominator
   if excess < 0 or (excess == 0 and below % 2 == 0) { below } else { below + 1 }
-}
-
-proof fn only_one_is_nearest(whole: Int, numerator: Int, denominator: Int) {
-  require denominator > 0 and is_nearest(whole, numerator, denominator)
-  require -denominator < 2 * (whole * denominator - numerator) < denominator or whole % 2 == 0
-  claim whole == rounded(numerator, denominator)
-
-  below = numerator.floor_div(denominator)
-  prove below <= whole <= below + 1
-  prove whole == rounded(numerator, denominator) by { cases whole == below }
 }
 
 // Whether two maps are the same fractions.

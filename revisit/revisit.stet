@@ -7,7 +7,7 @@ must not panic
 part revisit_spec
 
 import json { Json }
-import ./fitting { Pair, are_good, best_fit, is_least_squares }
+import ./fitting { Pair, are_good, best_fit, is_least_squares, moved_by }
 import ./geometry { Affine }
 
 pub type Microns = geometry.Microns
@@ -230,6 +230,45 @@ fn Registry.predict(self, name: Str, transforms: [Transform]) -> Point fails Pro
 
   prove @prediction(name) == transforms[@reloads.size - 1].exact().image(original)
   transforms[@reloads.size - 1].apply(original) else fail :out_of_range(name)
+}
+
+// If the landmarks are measured exactly, an earlier mark is found where it really is, to the
+// nearest nanometer. It was at `place` in the first load, and the grid had moved from there by
+// `then` when it was noted, and by `now` in the latest load.
+pub proof fn a_mark_is_found_where_it_is(
+  registry: Registry,
+  name: Str,
+  place: Point,
+  then: Affine,
+  now: Affine,
+) {
+  require registry.marks.has(name)
+
+  spec marks = registry.marks
+  spec reloads = registry.reloads
+  spec mark = marks[name]
+
+  require mark.load <= reloads.size
+  require moved_by(now, pairs_of(marks, reloads[reloads.size - 1]))
+  require if mark.load == 1 {
+    mark.position == place
+  } else {
+    moved_by(then, pairs_of(marks, reloads[mark.load - 2]))
+      and then.takes_exactly(place, mark.position)
+  }
+
+  claim if now.image(place) is some(position) { registry.locate(name) == position }
+
+  latest = pairs_of(marks, reloads[reloads.size - 1])
+  fitting.the_fit_is_the_move(latest, now)
+  geometry.same_map_same_image(best_fit(latest), now, place)
+  if mark.load > 1 {
+    own = pairs_of(marks, reloads[mark.load - 2])
+    fitting.the_fit_is_the_move(own, then)
+    geometry.inverse_takes_it_back(best_fit(own), then, place, mark.position)
+  }
+
+  prove registry.prediction(name) == now.image(place)
 }
 
 // Errors can't pile up: of all the reloads, only the mark's own and the latest affect its
