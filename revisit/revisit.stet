@@ -325,13 +325,15 @@ data Saved { marks: Map<Label, Mark>, reloads: List<List<Sighting>> }
 
 Saved is Json { is_saved = true }
 
+fn Registry.saved(self) -> Saved { Saved { marks: @marks, reloads: @reloads } }
+
 pub data Damaged { reason: Text }
 
 pub Damaged is Shown {
   fn text(self) -> Text { "the registry is damaged: {@reason}" }
 }
 
-pub fn Registry.to_json(self) -> Text { json.encode(Saved { marks: @marks, reloads: @reloads }) }
+pub fn Registry.to_json(self) -> Text { json.encode(@saved()) }
 
 // Reads what `to_json` wrote, and refuses a registry that the methods here couldn't have made.
 pub fn Registry.from_json(contents: [u8]) -> Registry fails Damaged {
@@ -344,7 +346,20 @@ pub fn Registry.from_json(contents: [u8]) -> Registry fails Damaged {
     fails
   }
 
+  claim every registry: Registry {
+    if json.spells(contents, registry.saved()) { succeeds and result == registry }
+  }
+
   saved = json.decode_saved<Saved>(contents) catch e { fail Damaged { reason: "{e}" } }
+  prove every registry: Registry {
+    if json.spells(contents, registry.saved()) { is_sound(saved.marks, saved.reloads) }
+  } by {
+    prove saved.marks == registry.marks and saved.reloads == registry.reloads
+    prove every sightings in saved.reloads { can_fit(saved.marks, sightings) } by {
+      more_marks_change_no_fit(registry.marks, saved.marks, sightings)
+    }
+  }
+
   for name, mark in saved.marks {
     invariant every other, done in saved.marks {
       _rest.has(other) or has_a_load(done, saved.reloads.size)
@@ -365,4 +380,9 @@ pub fn Registry.from_json(contents: [u8]) -> Registry fails Damaged {
   }
 
   Registry { marks: saved.marks, reloads: saved.reloads }
+}
+
+// What's saved can always be read, and has the same marks and reloads.
+pub proof fn saving_loses_nothing(registry: Registry) {
+  claim Registry.from_json(registry.to_json()) == registry
 }
