@@ -8,6 +8,9 @@ import revisit { Kind, Label, Microns, Point, Registry, Sighting }
 import system
 import ./report
 
+// A file is only ever created, which replaces nothing, or changed by `change_registry`.
+claim never uses files except [files.read, io.save_new, change_registry]
+
 // Remembers spots on a specimen grid, and finds them again after a reload. Positions are in
 // micrometers, with up to three decimal places.
 data Options { file: cli.File, command: Command }
@@ -80,6 +83,14 @@ fn add(file: Path, kind: Kind, note: Note) -> Text {
 
 // Every change is saved here. Runs take turns, and a change that fails leaves the file alone.
 fn change_registry<E>(file: Path, change: pure fn(edit Registry) -> Text fails E) -> Text {
+  claim never uses files except [io.update]
+
+  // No command loses or overwrites a mark, even by replacing the whole registry.
+  claim before encode(now) {
+    last Registry.from_json(_) returned was
+      and every name, mark in was.marks { now.marks.get(name) == mark }
+  }
+
   var output = ""
   io.update(file, saved => {
     var registry = Registry.from_json(saved else fail io.error(file, :missing))
