@@ -68,6 +68,17 @@ pub type Registry {
     every name, mark in old @marks { @marks.get(name) == mark }
   }
 
+  // Nor are the sightings of a load that has ended, on which its spots' predictions rest.
+  claim every method {
+    @reloads.size >= old @reloads.size
+      and every at in 0..(old @reloads).size - 1 { @reloads[at] == (old @reloads)[at] }
+  }
+
+  // A refusal changes nothing, even in a method that's added later.
+  claim every method {
+    if fails { identical(self, old self) }
+  }
+
 pub fn Registry.new() -> Registry { Registry { marks: Map(), reloads: [] } }
 
 // The number of the current load, counting from 1.
