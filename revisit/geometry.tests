@@ -50,3 +50,9 @@ test "the inverse of a transform with fractions" {
 }
 
 expect Point { x: 1, y: 1 }.distance_to(Point { x: -2, y: 5 }) == 5.0
+
+test "a distance across the whole range doesn't overflow" {
+  low = Point { x: Microns.units(Int.min_value()), y: 0 }
+  high = Point { x: Microns.units(Int.max_value()), y: 0 }
+  expect low.distance_to(high) == 18_446_744_073_709_551.615
+}

@@ -14,6 +14,14 @@ fn with_grid(scene: fn()) {
   scenarios.run(main, autostart: false, files: [("grid", grid.to_json())], scene)
 }
 
+// The same, after a reload that turned the grid a quarter clockwise.
+fn with_reloaded_grid(scene: fn()) {
+  with_grid(() => {
+    expect run_command("grid reload a=0,0 b=0,-100 d=100,0").exit_code == 0
+    scene()
+  })
+}
+
 fn printed(lines: [Str]) -> CommandResult { CommandResult { stdout: lines.join("\n") + "\n" } }
 
 fn expect_failure(arguments: Str, exit_code: u8, message: Str) {
@@ -97,6 +105,10 @@ test "a refusal gives its reason, and leaves the file as it was" with scenarios 
       "reload a=0,0 b=-100,0 d=0,100",
       "the landmarks imply a mirror image: did the grid go in upside down?",
     ),
+    (
+      "reload a=100,0 b=0,0 c=100,100 d=0,100",
+      "the fit would flatten the grid on or near one line: are two landmarks swapped?",
+    ),
     ("reload a=0,0 b=100,0 a=0,100", "the landmark a is given twice"),
     ("reload a=0,0 b=100,0 cell=30,40", "no landmark is named cell"),
     (
@@ -107,6 +119,41 @@ test "a refusal gives its reason, and leaves the file as it was" with scenarios 
   )
 
   with_grid(() => expect_failure("grid {arguments}", 1, "refused: {reason}"))
+}
+
+test "a refusal after a reload leaves the file as it was" with scenarios {
+  (arguments, reason) = each(
+    ("refit a=0,0 b=100,0", "too few landmarks: a fit needs 3, and this has 2"),
+    (
+      "refit a=0,0 b=-100,0 d=0,100",
+      "the landmarks imply a mirror image: did the grid go in upside down?",
+    ),
+    ("landmark e B2 1 2", "landmarks can only be added before the first reload"),
+  )
+
+  with_reloaded_grid(() => expect_failure("grid {arguments}", 1, "refused: {reason}"))
+}
+
+test "a spot that's noted after a reload is found after the next" with scenarios {
+  with_reloaded_grid(() => {
+    expect run_command("grid spot late B2 20 -10") == printed(["spot noted in load 2"])
+    expect run_command("grid reload a=7,0 b=107,0 d=7,100").exit_code == 0
+    expect run_command("grid locate late")
+      == printed(["name  kind  square       x       y", "late  spot  B2      17.000  20.000"])
+  })
+}
+
+test "a fit is reported however large or small its scale is" {
+  most = Microns.units(Int.max_value())
+  was: Microns = each(0.001, most)
+  now: Microns = each(0.001, most)
+  var grid = Registry.new(), sightings = List<Sighting>()
+  for (name, x, y) in [("a", -1, -1), ("b", 1, -1), ("c", -1, 1)] {
+    grid.add(:landmark, name, "A1", Point { x: was * x, y: was * y })
+    sightings.push(Sighting { name, position: Point { x: now * x, y: now * y } })
+  }
+
+  expect report.fit(grid.reload(sightings), 2).starts_with("load 2: rotated 0.00 degrees")
 }
 
 test "any landmark can be named in a sighting" (operand: SightingOperand) {
@@ -130,4 +177,15 @@ test "two commands at once act as if one ran after the other" (first: Writer, se
 
 test "whatever fails, the registry is the old one or the new one" (writer: Writer) with scenarios {
   with_grid(() => check_all_or_nothing(writer.arguments, reads: ["grid list", "grid locate"]))
+}
+
+const refit = "grid refit a=7,0 b=107,0 d=7,100"
+
+test "a refit takes turns with another command" with scenarios {
+  other = each(Writer.spot, Writer.reload)
+  with_reloaded_grid(() => check_concurrent(refit, other.arguments))
+}
+
+test "whatever fails in a refit, the registry is the old one or the new one" with scenarios {
+  with_reloaded_grid(() => check_all_or_nothing(refit, reads: ["grid list", "grid locate"]))
 }

@@ -23,6 +23,12 @@ expect_exit 0 "$PROGRAM" grid.json spot cell D3 -120.5 80.25
 expect_exit 0 "$PROGRAM" grid.json list
 expect_text out '-120.500  80.250'
 
+# A command whose output is lost has still done its work.
+if [ -w /dev/full ]; then
+  expect_exit 3 sh -c '"$PROGRAM" grid.json spot unheard D4 1 2 > /dev/full'
+  expect_exit 0 "$PROGRAM" grid.json locate unheard
+fi
+
 expect_exit 2 "$PROGRAM" missing list
 expect_text err 'no such file or folder'
 
