@@ -39,6 +39,27 @@ def solve(originals, targets):
     return [row[3] for row in rows]
 
 
+def undo(fit, position):
+    """Returns the position in the first load that a fit takes to this one, to the nanometer."""
+    (a, b, shift_x), (c, d, shift_y) = fit
+    x, y = position[0] - shift_x, position[1] - shift_y
+    original_y = (y - c * x / a) / (d - c * b / a)
+    return round((x - b * original_y) / a), round(original_y)
+
+
+def describe(fit):
+    """Returns the rotation and the scales, from the polar decomposition of the linear map."""
+    (a, b, _), (c, d, _) = fit
+    xx, xy, yy = a * a + c * c, a * b + c * d, b * b + d * d
+    gap = math.hypot(xx - yy, 2 * xy)
+    least, most = (math.sqrt((xx + yy + sign * gap) / 2) for sign in (-1, 1))
+
+    # The rotation is the map times the inverse of its stretch, of which this is a positive multiple.
+    stretch_xy, stretch_yy = xy, yy + a * d - b * c
+    angle = math.atan2(c * stretch_yy - d * stretch_xy, a * stretch_yy - b * stretch_xy)
+    return f"rotated {math.degrees(angle):.2f} degrees, scaled by {least:.4f} to {most:.4f}"
+
+
 def scatter(prefix, count):
     """Returns named positions, in nanometers, across a 3 mm grid."""
     return {
@@ -67,7 +88,7 @@ def check(landmark_count, spot_count):
     with open("grid.json", "w") as file:
         json.dump({"marks": marks, "reloads": []}, file)
 
-    for _ in range(2):
+    for load in range(2, 5):
         seen = reload(landmarks.values())
         fit = [solve(landmarks.values(), targets) for targets in zip(*seen)]
         expected = {
@@ -81,14 +102,20 @@ def check(landmark_count, spot_count):
             run("reload", *operands, refusal=reason)
             continue
 
-        misses = run("reload", *operands)[2:2 + landmark_count]
-        assert misses == [
+        report = run("reload", *operands)
+        assert " ".join(report[0]) == f"load {load}: {describe(fit)}"
+        assert report[2:2 + landmark_count] == [
             [name, f"{math.dist(position, expected[name]) / 1000:.3f}"]
             for name, position in zip(landmarks, seen)
         ]
 
         located = {row[0]: [Fraction(cell) * 1000 for cell in row[3:]] for row in run("locate")[1:]}
         assert located == expected
+
+        # Later loads have to find this spot through the inverse of this noisy fit.
+        [(name, (x, y))] = scatter(f"late{load}-", 1).items()
+        run("spot", name, "B2", str(x / 1000), str(y / 1000))
+        spots[name] = undo(fit, (x, y))
 
 
 for count in [*range(3, 13)] + [3] * 30:
