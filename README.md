@@ -41,19 +41,32 @@ It exits with 1 for a refusal, with 2 for a bad command line or file, and with 3
 The package in revisit/ uses no files. Its `Registry` has `add`, `reload`, `refit`, `fit` (which stores nothing), `locate`, `locate_each`, `to_json` and `from_json`. Start from [examples/demo.stet](examples/demo.stet), which `stet build examples/demo.stet -o tmp/demo` builds.
 
 ## What's proved
-These hold for every call of the library that returns:
-- No method of a registry overwrites or loses a spot or a landmark.
-- A refused `add`, `reload` or `refit` leaves the registry as it was.
+The proofs assume the claims of Stet's own libraries, such as its big integers and JSON. "Too large" means more than a position can hold, which is about 9 million kilometers.
+
+**Keeping what you noted**
+- No method of a registry overwrites or loses a spot, a landmark or the sightings of a load that has ended. A method that refuses leaves the registry as it was.
+- In any registry, even after more spots are added or it's read by `from_json`, every stored reload still fits.
+- `from_json` accepts whatever `to_json` wrote, and gives the same marks and reloads.
+- The command writes only by creating a new file or by updating one. The registry that it encodes for an update has every mark that it read, unchanged. Getting those bytes into the file is only tested.
+
+**Accepting and refusing**
+- `fit`, `reload` and `refit` accept sightings just when they name different landmarks, there are at least three, they aren't too straight at first or now, and their fit neither flattens nor mirrors the grid, nor gives a landmark too large a position. `refit` also needs an earlier reload.
+- Too few, too straight, flattened and mirrored are each refused with their own reason, the first that applies. A name is only called unknown or repeated if it is.
+- Landmarks on a line, or 20 to 1 or more along one, are never accepted. Those that are called too straight are at least 19.97 to 1.
+- An accepted transform never mirrors. With exact measurements, a mirror image is always refused, and a grid that was only turned and shifted never has its fit refused unless the landmarks were too few or too straight to begin with, or a position is too large.
+
+**Fitting and finding**
 - No affine transform with rational coefficients has a smaller sum of squared misses than an accepted fit.
-- Pairs of positions are refused just when they're too few or too straight, or their fit flattens or mirrors the grid, each with its own reason. Landmarks on one line are never accepted, and an accepted transform never mirrors.
-- An accepted fit lists every landmark that it was given, with where it was seen and where the transform puts it, to the nearest nanometer.
+- An accepted fit lists every landmark that it was given, with where it was seen and where the transform puts it, to the nearest nanometer. The distance between those is only tested.
+- `locate` and `locate_each` give a mark from the current load as it was noted. They take an earlier one back to the first load by the inverse of its own load's fit, and then forward by the latest fit, rounding each step to the nanometer. They fail only for an unknown name or too large a position.
+- `Transform.inverse` exactly undoes any transform that can be undone, which every accepted one can.
+- If the grid moved by affine maps and everything was measured exactly, a mark is found where it really is, to the nearest nanometer. Nothing is proved about how far noisy measurements can put it from there.
 - A prediction depends on no reload but the latest and the one in which the spot was noted.
+- The library never panics, on any input or file, unless memory runs out.
 
 ## What's only tested
-- That `locate` applies the right transforms, and the inverse for a spot that was noted after a reload.
-- That the formula for too straight means 20 to 1.
-- The distance of a miss, the rotation and the scales.
-- Refusing an unknown or repeated landmark, or a prediction that's too large.
-- Reading and writing JSON. Each stored reload is checked again whenever a file is read.
-- The command: what it prints, that a refusal leaves the file alone, and that crashes and simultaneous runs lose nothing. A script compares it with a separate solver, on up to 52,000 marks.
-- That nothing panics.
+- The distance of a miss, the rotation and the scales, which are worked out in floats.
+- That the formula for a flattened fit means 20 to 1.
+- That malformed JSON is refused, and the wording of each refusal.
+- The rest of the command: reading its operands, which method it calls, what it prints, its exit codes and that it doesn't panic. So is that a refusal leaves the file alone, and that crashes and simultaneous runs lose nothing.
+- A script compares the command with a separate solver, on noisy reloads of up to 52,000 marks.
