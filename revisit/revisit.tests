@@ -105,6 +105,33 @@ test "noisy reloads leave no trace in a later prediction" (noises: List<[i8; 4]>
   expect grid.locate("cell") == point(31, 40)
 }
 
+// Turns a point so that the x axis points along (cosine, sine).
+fn turned(at: Point, cosine: Int, sine: Int, length: Int) -> Point {
+  point(
+    Microns.units((at.x.units * cosine - at.y.units * sine) / length),
+    Microns.units((at.x.units * sine + at.y.units * cosine) / length),
+  )
+}
+
+test "a later spot is found to the nearest nanometer" {
+  var grid = sample()
+  _ = grid.reload(sight(at => turned(at, -4, 3, 5)))
+  grid.add(:spot, "late", "B2", point(-667.848, -96.821))
+  _ = grid.reload(sight(at => turned(at, 117, 44, 125)))
+
+  // It's really at 277.3956176, 615.1804032.
+  expect grid.locate("late") == point(277.396, 615.180)
+}
+
+test "a later spot stays put if the landmarks do, whatever their scale" {
+  var grid = sample()
+  sightings = sight(at => point(at.x * 1000, at.y * 1000))
+  _ = grid.reload(sightings)
+  grid.add(:spot, "late", "B2", point(1.499, 2.499))
+  _ = grid.reload(sightings)
+  expect grid.locate("late") == point(1.499, 2.499)
+}
+
 // A model of the microscope: how the grid really sits on the stage.
 data Pose { quarter_turns: u8 = 0, x: i16 = 0, y: i16 = 0 }
 
