@@ -42,6 +42,29 @@ pub spec fn Affine.image(self, point: Point) -> Point? {
   Point { x, y }
 }
 
+// Where something really is, as fractions of a nanometer. A turn seldom leaves a position whole.
+pub spec data Place { x: Int, y: Int, denominator: Int }
+
+pub spec fn Place.is_at(self, point: Point) -> Bool {
+  @denominator > 0 and @x == @denominator * point.x.units and @y == @denominator * point.y.units
+}
+
+// The nearest point, or none if that's more than a Point can hold.
+pub spec fn Place.nearest_point(self) -> Point? {
+  x = try nearest(@x, @denominator)
+  y = try nearest(@y, @denominator)
+  Point { x, y }
+}
+
+// Where the map takes a place, with no rounding.
+pub spec fn Affine.moves(self, place: Place) -> Place {
+  Place {
+    x: @x.per_x * place.x + @x.per_y * place.y + @x.shift * place.denominator,
+    y: @y.per_x * place.x + @y.per_y * place.y + @y.shift * place.denominator,
+    denominator: @denominator * place.denominator,
+  }
+}
+
 // Whether `whole` is within a half of numerator / denominator.
 spec fn is_nearest(whole: Int, numerator: Int, denominator: Int) -> Bool {
   -denominator <= 2 * (whole * denominator - numerator) <= denominator

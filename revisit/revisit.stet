@@ -8,7 +8,7 @@ part revisit_spec
 
 import json { Json }
 import ./fitting { Pair, are_good, best_fit, is_least_squares, moved_by }
-import ./geometry { Affine }
+import ./geometry { Affine, Place }
 
 pub type Microns = geometry.Microns
 pub type Point = geometry.Point
@@ -249,7 +249,7 @@ fn Registry.predict(self, name: Str, transforms: [Transform]) -> Point fails Pro
 pub proof fn a_mark_is_found_where_it_is(
   registry: Registry,
   name: Str,
-  place: Point,
+  place: Place,
   then: Affine,
   now: Affine,
 ) {
@@ -262,24 +262,18 @@ pub proof fn a_mark_is_found_where_it_is(
   require mark.load <= reloads.size
   require moved_by(now, pairs_of(marks, reloads[reloads.size - 1]))
   require if mark.load == 1 {
-    mark.position == place
+    place.is_at(mark.position)
   } else {
     moved_by(then, pairs_of(marks, reloads[mark.load - 2]))
-      and then.takes_exactly(place, mark.position)
+      and then.moves(place).is_at(mark.position)
   }
 
-  claim if now.image(place) is some(position) { registry.locate(name) == position }
+  claim if now.moves(place).nearest_point() is some(position) { registry.locate(name) == position }
 
-  latest = pairs_of(marks, reloads[reloads.size - 1])
-  fitting.the_fit_is_the_move(latest, now)
-  geometry.same_map_same_image(best_fit(latest), now, place)
+  fitting.the_fit_is_the_move(pairs_of(marks, reloads[reloads.size - 1]), now)
   if mark.load > 1 {
-    own = pairs_of(marks, reloads[mark.load - 2])
-    fitting.the_fit_is_the_move(own, then)
-    geometry.inverse_takes_it_back(best_fit(own), then, place, mark.position)
+    fitting.the_fit_is_the_move(pairs_of(marks, reloads[mark.load - 2]), then)
   }
-
-  prove registry.prediction(name) == now.image(place)
 }
 
 // Errors can't pile up: of all the reloads, only the mark's own and the latest affect its

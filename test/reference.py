@@ -40,11 +40,11 @@ def solve(originals, targets):
 
 
 def undo(fit, position):
-    """Returns the position in the first load that a fit takes to this one, to the nanometer."""
+    """Returns the position in the first load that a fit takes to this one, with no rounding."""
     (a, b, shift_x), (c, d, shift_y) = fit
     x, y = position[0] - shift_x, position[1] - shift_y
     original_y = (y - c * x / a) / (d - c * b / a)
-    return round((x - b * original_y) / a), round(original_y)
+    return (x - b * original_y) / a, original_y
 
 
 def describe(fit):
