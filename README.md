@@ -58,7 +58,7 @@ The proofs assume the claims of Stet's own libraries, such as its big integers a
 **Fitting and finding**
 - No affine transform with rational coefficients has a smaller sum of squared misses than an accepted fit.
 - An accepted fit lists every landmark that it was given, with where it was seen and where the transform puts it, to the nearest nanometer. The distance between those is only tested.
-- `locate` and `locate_each` give a mark from the current load as it was noted. They take an earlier one back to the first load by the inverse of its own load's fit, and then forward by the latest fit, rounding each step to the nanometer. They fail only for an unknown name or too large a position.
+- `locate` and `locate_each` give a mark from the current load as it was noted. They take an earlier one back to the first load by the inverse of its own load's fit, and then forward by the latest fit, and round only the answer, to the nanometer. They fail only for an unknown name or too large a position.
 - `Transform.inverse` exactly undoes any transform that can be undone, which every accepted one can.
 - If the grid moved by affine maps and everything was measured exactly, a mark is found where it really is, to the nearest nanometer. Nothing is proved about how far noisy measurements can put it from there.
 - A prediction depends on no reload but the latest and the one in which the spot was noted.

@@ -67,6 +67,29 @@ pub fn Transform.inverse(self) -> Transform {
   }
 }
 
+// Returns the transform that applies `first` and then this one, with no rounding between them.
+pub fn Transform.after(self, first: Transform) -> Transform {
+  claim result.exact() == @exact().after(first.exact())
+
+  Transform {
+    x: @x.after(first),
+    y: @y.after(first),
+    denominator: @denominator.mul(first.denominator),
+  }
+}
+
+fn Row.after(self, first: Transform) -> Row {
+  claim result.exact() == @exact().after(first.exact())
+
+  Row {
+    per_x: @per_x.mul(first.x.per_x).add(@per_y.mul(first.y.per_x)),
+    per_y: @per_x.mul(first.x.per_y).add(@per_y.mul(first.y.per_y)),
+    shift: @per_x.mul(first.x.shift)
+      .add(@per_y.mul(first.y.shift))
+      .add(@shift.mul(first.denominator)),
+  }
+}
+
 // What a transform does to shapes. The rotation is from the x axis toward the y axis. The scales
 // are the least and the most by which any length is multiplied, so both are 1 for a rigid move.
 pub data Motion { degrees: F64, least_scale: F64, most_scale: F64 }

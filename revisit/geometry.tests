@@ -49,6 +49,12 @@ test "the inverse of a transform with fractions" {
   expect turn.inverse().apply(Point { x: -9, y: 22 }) == Point { x: 10, y: 20 }
 }
 
+test "one transform after another applies them in that order, and rounds once" {
+  third = transform(row(1, 0, 0), row(0, 1, 3000), 3)
+  turn = transform(row(0, -6, 10_000), row(6, 0, 0), 2)
+  expect turn.after(third).apply(Point { x: 1, y: 2 }) == Point { x: 0, y: 1 }
+}
+
 expect Point { x: 1, y: 1 }.distance_to(Point { x: -2, y: 5 }) == 5.0
 
 test "a distance across the whole range doesn't overflow" {

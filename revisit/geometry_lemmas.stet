@@ -11,17 +11,6 @@ proof fn only_one_is_nearest(whole: Int, numerator: Int, denominator: Int) {
   prove whole == rounded(numerator, denominator) by { cases whole == below }
 }
 
-internal proof fn same_map_same_image(a: Affine, b: Affine, point: Point) {
-  require a.is_same_map(b) and a.denominator > 0 and b.denominator > 0
-  claim a.image(point) == b.image(point)
-
-  prove a.x.at(point) * b.denominator == b.x.at(point) * a.denominator
-  prove a.y.at(point) * b.denominator == b.y.at(point) * a.denominator
-
-  equal_fractions_round_alike(a.x.at(point), a.denominator, b.x.at(point), b.denominator)
-  equal_fractions_round_alike(a.y.at(point), a.denominator, b.y.at(point), b.denominator)
-}
-
 proof fn equal_fractions_round_alike(m: Int, d: Int, n: Int, e: Int) {
   require d > 0 and e > 0 and m * e == n * d
   claim rounded(m, d) == rounded(n, e)
@@ -31,18 +20,57 @@ proof fn equal_fractions_round_alike(m: Int, d: Int, n: Int, e: Int) {
   only_one_is_nearest(whole, n, e)
 }
 
-// If `move` takes a point somewhere exactly, the inverse of the same map takes it back.
-internal proof fn inverse_takes_it_back(map: Affine, move: Affine, from: Point, to: Point) {
-  require map.is_same_map(move) and map.denominator > 0 and map.area() > 0
-  require move.takes_exactly(from, to)
-  claim map.inverse().image(to) == from
+spec fn Place.is_same(self, other: Place) -> Bool {
+  @denominator > 0
+    and other.denominator > 0
+    and @x * other.denominator == other.x * @denominator
+    and @y * other.denominator == other.y * @denominator
+}
 
-  prove map.x.at(from) * move.denominator == move.x.at(from) * map.denominator
-  prove map.y.at(from) * move.denominator == move.y.at(from) * map.denominator
-  prove map.takes_exactly(from, to)
+proof fn same_places_round_alike(a: Place, b: Place) {
+  require a.is_same(b)
+  claim a.nearest_point() == b.nearest_point()
 
-  back = map.inverse()
-  prove back.takes_exactly(to, from)
-  only_one_is_nearest(from.x.units, back.x.at(to), back.denominator)
-  only_one_is_nearest(from.y.units, back.y.at(to), back.denominator)
+  equal_fractions_round_alike(a.x, a.denominator, b.x, b.denominator)
+  equal_fractions_round_alike(a.y, a.denominator, b.y, b.denominator)
+}
+
+internal proof fn same_map_same_place(a: Affine, b: Affine, place: Place) {
+  require a.is_same_map(b) and a.denominator > 0 and b.denominator > 0 and place.denominator > 0
+  claim a.moves(place).nearest_point() == b.moves(place).nearest_point()
+  claim every point: Point {
+    if b.moves(place).is_at(point) { a.moves(place).is_at(point) }
+  }
+
+  prove a.moves(place).x * b.denominator == b.moves(place).x * a.denominator
+  prove a.moves(place).y * b.denominator == b.moves(place).y * a.denominator
+
+  same_places_round_alike(a.moves(place), b.moves(place))
+}
+
+internal proof fn image_of_a_place(map: Affine, place: Place, point: Point) {
+  require map.denominator > 0 and place.is_at(point)
+  claim map.image(point) == map.moves(place).nearest_point()
+
+  exact = Place { x: map.x.at(point), y: map.y.at(point), denominator: map.denominator }
+  same_places_round_alike(exact, map.moves(place))
+}
+
+// If `then` took a place to `point`, undoing it and applying `now` gives where `now` takes the
+// place.
+internal proof fn back_and_forward(then: Affine, now: Affine, place: Place, point: Point) {
+  require then.denominator > 0 and then.area() > 0 and now.denominator > 0
+  require then.moves(place).is_at(point)
+  claim now.after(then.inverse()).image(point) == now.moves(place).nearest_point()
+
+  back = then.inverse()
+  prove back.x.at(point) * place.denominator == place.x * back.denominator
+  prove back.y.at(point) * place.denominator == place.y * back.denominator
+
+  both = now.after(back)
+  prove both.x.at(point) * place.denominator == now.moves(place).x * back.denominator
+  prove both.y.at(point) * place.denominator == now.moves(place).y * back.denominator
+
+  exact = Place { x: both.x.at(point), y: both.y.at(point), denominator: both.denominator }
+  same_places_round_alike(exact, now.moves(place))
 }

@@ -233,14 +233,14 @@ fn Registry.predict(self, name: Str, transforms: [Transform]) -> Point fails Pro
   }
 
   // Every fit starts from the first load, so no prediction goes through more than two.
-  original = if mark.load == 1 {
-    mark.position
+  latest = transforms[@reloads.size - 1]
+  position = if mark.load == 1 {
+    latest.apply(mark.position)
   } else {
-    transforms[mark.load - 2].inverse().apply(mark.position) else fail :out_of_range(name)
+    latest.after(transforms[mark.load - 2].inverse()).apply(mark.position)
   }
 
-  prove @prediction(name) == transforms[@reloads.size - 1].exact().image(original)
-  transforms[@reloads.size - 1].apply(original) else fail :out_of_range(name)
+  position else fail :out_of_range(name)
 }
 
 // If the landmarks are measured exactly, an earlier mark is found where it really is, to the
@@ -270,10 +270,19 @@ pub proof fn a_mark_is_found_where_it_is(
 
   claim if now.moves(place).nearest_point() is some(position) { registry.locate(name) == position }
 
-  fitting.the_fit_is_the_move(pairs_of(marks, reloads[reloads.size - 1]), now)
-  if mark.load > 1 {
-    fitting.the_fit_is_the_move(pairs_of(marks, reloads[mark.load - 2]), then)
+  latest = pairs_of(marks, reloads[reloads.size - 1])
+  fitting.the_fit_is_the_move(latest, now)
+  geometry.same_map_same_place(best_fit(latest), now, place)
+  if mark.load == 1 {
+    geometry.image_of_a_place(best_fit(latest), place, mark.position)
+  } else {
+    own = pairs_of(marks, reloads[mark.load - 2])
+    fitting.the_fit_is_the_move(own, then)
+    geometry.same_map_same_place(best_fit(own), then, place)
+    geometry.back_and_forward(best_fit(own), best_fit(latest), place, mark.position)
   }
+
+  prove registry.prediction(name) == now.moves(place).nearest_point()
 }
 
 // Errors can't pile up: of all the reloads, only the mark's own and the latest affect its

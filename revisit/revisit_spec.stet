@@ -45,17 +45,14 @@ pub spec fn fit_of(marks: Map<Label, Mark>, sightings: [Sighting]) -> Affine {
 }
 
 // Where a mark should be found: back to the first load by the fit of the load in which it was
-// noted, and then forward by the latest fit. It's none for an unknown name or too large a position.
+// noted, and then forward by the latest fit, rounding only the answer. It's none for an unknown
+// name or too large a position.
 pub spec fn Registry.prediction(self, name: Str) -> Point? {
   mark = try @marks.get(name)
   if mark.load == @reloads.size + 1 { return mark.position }
-  original = if mark.load == 1 {
-    mark.position
-  } else {
-    try fit_of(@marks, @reloads[mark.load - 2]).inverse().image(mark.position)
-  }
-
-  fit_of(@marks, @reloads[@reloads.size - 1]).image(original)
+  latest = fit_of(@marks, @reloads[@reloads.size - 1])
+  if mark.load == 1 { return latest.image(mark.position) }
+  latest.after(fit_of(@marks, @reloads[mark.load - 2]).inverse()).image(mark.position)
 }
 
 // Whether the fit has a miss for each sighting, which compares it with where the transform puts
