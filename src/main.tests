@@ -156,6 +156,13 @@ test "a fit is reported however large or small its scale is" {
   expect report.fit(grid.reload(sightings), 2).starts_with("load 2: rotated 0.00 degrees")
 }
 
+test "a turn too small to show has no minus sign" with scenarios {
+  with_grid(() => {
+    output = run_command("grid reload a=0,0 b=100,-0.001 d=0.001,100").stdout
+    expect output.lines()[0] == "load 2: rotated 0.00 degrees, scaled by 1.0000 to 1.0000"
+  })
+}
+
 test "any landmark can be named in a sighting" (operand: SightingOperand) {
   expect SightingOperand.read("{operand}") == operand
 }
