@@ -31,7 +31,7 @@ pub fn locations(registry: Registry, names: [Text]) -> Text {
 
 pub fn fit(accepted: Fit, load: Int) -> Text {
   motion = accepted.transform.motion() else panic("a fit to 64-bit positions is in a float's range")
-  var text = "load {load}: rotated {motion.degrees.to_fixed(2)} degrees, "
+  var text = "load {load}: rotated {motion.degrees.round_to(2).to_fixed(2)} degrees, "
   text += "scaled by {motion.least_scale.to_fixed(4)} to {motion.most_scale.to_fixed(4)}\n"
 
   var rows: List<List<Text>> = [["landmark", "miss"]]

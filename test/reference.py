@@ -57,7 +57,8 @@ def describe(fit):
     # The rotation is the map times the inverse of its stretch, of which this is a positive multiple.
     stretch_xy, stretch_yy = xy, yy + a * d - b * c
     angle = math.atan2(c * stretch_yy - d * stretch_xy, a * stretch_yy - b * stretch_xy)
-    return f"rotated {math.degrees(angle):.2f} degrees, scaled by {least:.4f} to {most:.4f}"
+    degrees = round(math.degrees(angle) * 100) / 100
+    return f"rotated {degrees:.2f} degrees, scaled by {least:.4f} to {most:.4f}"
 
 
 def scatter(prefix, count):
