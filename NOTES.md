@@ -1,11 +1,14 @@
 # Notes
 
 ## Open questions
+- **Should a refused reload stop marks from being noted?** A refusal stores nothing, as the spec asks, so the next mark counts as part of the load before, though the grid has moved. If a reload is refused for having two landmarks, and a third is then added, the next fit shows no misses, and its predictions are wrong: by 70 µm in one trial, after a shift of 110 µm. Stopping that means recording the refusal.
+- **Should `refit` be refused if the grid seems to have moved?** It trusts the operator, and discards the sightings that it replaces. If it's run in place of `reload`, the spots noted in that load stay at their old stage positions, with no warning. It could keep the old sightings, or refuse a large change once the load has spots.
+- **May the fit of an ended load be corrected, or a mark removed?** Neither can be. A mistyped sighting that's noticed after the next reload skews that load's spots for good. And `locate` with no names is refused if any one prediction is too large, though the others can be located by name.
 - **May marks be added after a reload?** The spec doesn't say. A spot may: it's stored as it was measured, with the number of its load. A landmark may not, since later fits would then rest on an earlier one, and errors could pile up.
-- **Should a fit with large misses be refused?** The spec only asks that they be reported, so it's accepted, and the operator judges.
+- **Should a doubtful fit be refused?** The spec only asks that the misses be reported, so it's accepted, and the operator judges. That goes for large misses, for a scale far from 1, as from millimeters in place of micrometers, and for landmarks that are bunched together. With three that are 5 µm apart, errors of 0.2 µm put a spot 1 mm away off by 40 µm, and no miss shows it.
 
 ## Rules that must always hold
-1. A position that I noted is never overwritten or lost.
+1. A position that I noted for a spot or a landmark is never overwritten or lost.
 2. A refusal leaves everything stored as it was.
 3. A fit is refused, with the reason, if my landmarks are too few, lie on or near one line, or imply a mirror image. Good landmarks aren't refused.
 4. An accepted fit is the least-squares one: no affine transform misses my landmarks by less.
@@ -18,5 +21,4 @@
 - A position with a digit beyond the third decimal place is refused, and not rounded, since it may be in the wrong unit.
 - A fit that would squash the grid by 20 to 1 or more is refused too, since its predictions would lie near one line. Swapping two landmarks can cause that.
 - A fit is refused if it names a landmark twice, or names something that isn't one.
-- A refused reload isn't recorded, so a mark that's noted next counts as part of the load before it.
 - Only `new` creates a file, and it never replaces one.

@@ -29,13 +29,14 @@ A library and a small command that remember spots on a microscope specimen grid,
     name  kind  square         x        y
     cell  spot  D3      -270.299  235.000
 
-- Run `reload` each time the grid goes back in, before you note more spots. Any three or more landmarks will do. A large miss, or a scale far from 1, suggests a mistaken one.
-- `refit` takes the same operands, and replaces the current load's fit. Use it to correct a position, or to use more landmarks, while the grid is still in.
+- Run `reload` each time the grid goes back in, before you note more spots. Any three or more landmarks will do, and the farther apart the better. A large miss, or a scale far from 1, suggests a mistaken one.
+- If a reload is refused, note nothing until one is accepted. A mark would count as part of the load before, and spoil its own prediction or, if it's a landmark, all of them.
+- `refit` takes the same operands, and replaces the current load's fit. Use it to correct a position, or to use more landmarks, while the grid is still in. If the grid has moved, it misplaces the spots noted in this load.
 - `locate` with no names predicts every spot and landmark. `list` prints them as they were noted.
 
 Landmarks are too straight if their standard deviation along their best line is at least 20 times that across it, in either the original or the new positions.
 
-It exits with 1 for a refusal, with 2 for a bad command line or file, and with 3 if the work was done but its output was lost.
+It exits with 1 for a refusal, with 2 for a bad command line or file, and with 3 if the work was done but its output was lost. A closed pipe ends it with 141.
 
 ## The library
 The package in revisit/ uses no files. Its `Registry` has `add`, `reload`, `refit`, `fit` (which stores nothing), `locate`, `locate_each`, `to_json` and `from_json`. Start from [examples/demo.stet](examples/demo.stet), which `stet build examples/demo.stet -o tmp/demo` builds.
@@ -60,7 +61,7 @@ The proofs assume the claims of Stet's own libraries, such as its big integers a
 - An accepted fit lists every landmark that it was given, with where it was seen and where the transform puts it, to the nearest nanometer. The distance between those is only tested.
 - `locate` and `locate_each` give a mark from the current load as it was noted. They take an earlier one back to the first load by the inverse of its own load's fit, and then forward by the latest fit, and round only the answer, to the nanometer. They fail only for an unknown name or too large a position.
 - `Transform.inverse` exactly undoes any transform that can be undone, which every accepted one can.
-- If the grid moved by affine maps and everything was measured exactly, a mark is found where it really is, to the nearest nanometer. Nothing is proved about how far noisy measurements can put it from there.
+- If the grid moved by affine maps and everything was measured exactly, a mark is found where it really is, to the nearest nanometer. That includes a spot noted after a reload. Nothing is proved about how far noisy measurements can put it from there.
 - A prediction depends on no reload but the latest and the one in which the spot was noted.
 - The library never panics, on any input or file, unless memory runs out.
 
