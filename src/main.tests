@@ -22,6 +22,29 @@ fn with_reloaded_grid(scene: fn()) {
   })
 }
 
+// Runs a scene on a machine where `grid` is in its second load, in which a spot has been noted.
+fn with_late_spot(scene: fn()) {
+  with_commands(
+    [
+      "landmark tear A1 0 0",
+      "landmark dust A9 800 0",
+      "landmark crack J1 0 800",
+      "landmark fold J9 800 800",
+      "reload tear=100,50 dust=900,50 crack=100,850",
+      "spot cell D3 300 450",
+    ],
+    scene,
+  )
+}
+
+// Runs a scene on a machine where these commands have been run on a new `grid`.
+fn with_commands(commands: [Str], scene: fn()) {
+  scenarios.run(main, autostart: false, files: [("grid", Registry.new().to_json())], () => {
+    for command in commands { expect run_command("grid {command}").exit_code == 0 }
+    scene()
+  })
+}
+
 fn printed(lines: [Str]) -> CommandResult { CommandResult { stdout: lines.join("\n") + "\n" } }
 
 fn expect_failure(arguments: Str, exit_code: u8, message: Str) {
@@ -140,6 +163,25 @@ test "a spot that's noted after a reload is found after the next" with scenarios
     expect run_command("grid reload a=7,0 b=107,0 d=7,100").exit_code == 0
     expect run_command("grid locate late")
       == printed(["name  kind  square       x       y", "late  spot  B2      17.000  20.000"])
+  })
+}
+
+const seems_moved =
+  "refused: the grid seems to have moved: use reload, or refit --unmoved if it hasn't"
+
+test "a refit in place of a reload is refused, and the reload then finds the spot" with scenarios {
+  with_late_spot(() => {
+    expect_failure("grid refit tear=-40,20 dust=760,20 crack=-40,820", 1, seems_moved)
+    expect run_command("grid reload tear=-40,20 dust=760,20 crack=-40,820") == printed([
+      "load 3: rotated 0.00 degrees, scaled by 1.0000 to 1.0000",
+      "landmark   miss",
+      "tear      0.000",
+      "dust      0.000",
+      "crack     0.000",
+      "Three landmarks always fit exactly, so it takes a fourth to show an error.",
+    ])
+    expect run_command("grid locate cell")
+      == printed(["name  kind  square        x        y", "cell  spot  D3      160.000  420.000"])
   })
 }
 
