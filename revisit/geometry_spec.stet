@@ -1,6 +1,13 @@
 // The terms in which claims describe a transform. None of this runs.
 part of geometry
 
+// In square nanometers.
+pub spec fn Point.squared_distance(self, other: Point) -> Int {
+  across = @x.units - other.x.units
+  along = @y.units - other.y.units
+  across * across + along * along
+}
+
 // A Row and a Transform as plain numbers of any size.
 pub spec data AffineRow { per_x: Int, per_y: Int, shift: Int }
 pub spec data Affine { x: AffineRow, y: AffineRow, denominator: Int }

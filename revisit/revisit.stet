@@ -74,6 +74,10 @@ pub type Registry {
       and every at in 0..(old @reloads).size - 1 { @reloads[at] == (old @reloads)[at] }
   }
 
+  // A load that has a spot never gets sightings that agree with its own on fewer than two
+  // landmarks.
+  claim every method { keeps_spots_anchored(old self, self) }
+
   // A refusal changes nothing, even in a method that's added later.
   claim every method {
     if fails { identical(self, old self) }

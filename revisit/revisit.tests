@@ -166,6 +166,24 @@ test "every spot is found where it really is, whenever it was noted" (steps: Lis
   for name, place in on_grid { expect grid.locate(name) == pose.stage_position(place) }
 }
 
+test "a refit in place of a reload never leaves a spot more than 5 micrometers off" (
+  pose: Pose,
+  quarter_turns: u8,
+  shift: [i8; 2],
+) {
+  // The shift is in steps of 0.1, so that many are near the limit.
+  next = Pose { ..pose, quarter_turns: each(pose.quarter_turns, quarter_turns) }
+  nudge = point(Microns.units(Int(shift[0]) * 100), Microns.units(Int(shift[1]) * 100))
+  var grid = sample()
+  _ = grid.reload(sight(place => pose.stage_position(place)))
+  grid.add(:spot, "late", "B2", pose.stage_position(point(20, 70)))
+
+  moved = sight(place => next.stage_position(point(place.x + nudge.x, place.y + nudge.y)))
+  _ = grid.refit(moved) catch _ { grid.reload(moved) }
+  really_at = next.stage_position(point(nudge.x + 20, nudge.y + 70))
+  expect grid.locate("late").distance_to(really_at) <= 5.0
+}
+
 test "a registry reads back as it was saved" (name: Label, square: Label, position: Point) {
   var grid = sample()
   _ = grid.reload(sight(at => point(-at.y, at.x)))

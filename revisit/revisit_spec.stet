@@ -39,6 +39,36 @@ pub spec fn pairs_of(marks: Map<Label, Mark>, sightings: [Sighting]) -> [Pair] {
   })
 }
 
+// Whether each load that had a spot still has its sightings, or ones that agree with them. Those of
+// load 2 are the first reload's.
+pub spec fn keeps_spots_anchored(was: Registry, now: Registry) -> Bool {
+  now.reloads.size >= was.reloads.size and every at, sightings in was.reloads {
+    if has_a_spot(was.marks, at + 2) {
+      now.reloads[at] == sightings or agree_on_two(sightings, now.reloads[at])
+    }
+  }
+}
+
+spec fn has_a_spot(marks: Map<Label, Mark>, load: Int) -> Bool {
+  any _, mark in marks { mark.kind == :spot and mark.load == load }
+}
+
+// Whether two different landmarks are each seen within 5 micrometers of where they were.
+spec fn agree_on_two(was: [Sighting], now: [Sighting]) -> Bool {
+  any one in now {
+    any other in now {
+      one.name != other.name and agrees(was, one) and agrees(was, other)
+    }
+  }
+}
+
+spec fn agrees(was: [Sighting], sighting: Sighting) -> Bool {
+  any earlier in was {
+    earlier.name == sighting.name
+      and earlier.position.squared_distance(sighting.position) <= 5000 * 5000
+  }
+}
+
 // The least-squares map from the first load to the one with these sightings.
 pub spec fn fit_of(marks: Map<Label, Mark>, sightings: [Sighting]) -> Affine {
   best_fit(pairs_of(marks, sightings))
