@@ -31,7 +31,9 @@ A library and a small command that remember spots on a microscope specimen grid,
 
 - Run `reload` each time the grid goes back in, before you note more spots. Any three or more landmarks will do, and the farther apart the better. A large miss, or a scale far from 1, suggests a mistaken one.
 - If a reload is refused, note nothing until one is accepted. A mark would count as part of the load before, and spoil its own prediction or, if it's a landmark, all of them.
-- `refit` takes the same operands, and replaces the current load's fit. Use it to correct a position, or to use more landmarks, while the grid is still in. If the grid has moved, it misplaces the spots noted in this load.
+- `refit` takes the same operands, and replaces the current load's fit. Use it to correct a position, or to use more landmarks, while the grid is still in.
+- Once a spot has been noted in this load, a refit is refused, as "the grid seems to have moved", unless at least two of its landmarks are at most 5 µm, in a straight line, from the sightings that it would replace. Any other refusal comes first. `refit --unmoved` skips just this check, for when most of those sightings were mistyped.
+- A move of 5 µm or less isn't noticed. That's measured at the landmarks, so a slight turn about two that are close together isn't either, though it moves a distant spot by more. Such a refit misplaces the spots noted in this load, as `--unmoved` does after any move.
 - `locate` with no names predicts every spot and landmark. `list` prints them as they were noted.
 
 Landmarks are too straight if their standard deviation along their best line is at least 20 times that across it, in either the original or the new positions.
@@ -39,19 +41,20 @@ Landmarks are too straight if their standard deviation along their best line is 
 It exits with 1 for a refusal, with 2 for a bad command line or file, and with 3 if the work was done but its output was lost. A closed pipe ends it with 141.
 
 ## The library
-The package in revisit/ uses no files. Its `Registry` has `add`, `reload`, `refit`, `fit` (which stores nothing), `locate`, `locate_each`, `to_json` and `from_json`. Start from [examples/demo.stet](examples/demo.stet), which `stet build examples/demo.stet -o tmp/demo` builds.
+The package in revisit/ uses no files. Its `Registry` has `add`, `reload`, `refit`, `fit` (which stores nothing), `locate`, `locate_each`, `to_json` and `from_json`. `refit` has the same check for a move, which `unmoved: true` skips. Start from [examples/demo.stet](examples/demo.stet), which `stet build examples/demo.stet -o tmp/demo` builds.
 
 ## What's proved
 The proofs assume the claims of Stet's own libraries, such as its big integers and JSON. "Too large" means more than a position can hold, which is about 9 million kilometers.
 
 **Keeping what you noted**
 - No method of a registry overwrites or loses a spot, a landmark or the sightings of a load that has ended. A method that refuses leaves the registry as it was.
+- Unless `refit` is told `unmoved`, no method replaces the sightings of a load that has a spot by ones that agree with them, to within 5 µm, on fewer than two landmarks.
 - In any registry, even after more spots are added or it's read by `from_json`, every stored reload still fits.
 - `from_json` accepts whatever `to_json` wrote, and gives the same marks and reloads.
 - The command writes only by creating a new file or by updating one. The registry that it encodes for an update has every mark that it read, unchanged. Getting those bytes into the file is only tested.
 
 **Accepting and refusing**
-- `fit`, `reload` and `refit` accept sightings just when they name different landmarks, there are at least three, they aren't too straight at first or now, and their fit neither flattens nor mirrors the grid, nor gives a landmark too large a position. `refit` also needs an earlier reload.
+- `fit`, `reload` and `refit` accept sightings just when they name different landmarks, there are at least three, they aren't too straight at first or now, and their fit neither flattens nor mirrors the grid, nor gives a landmark too large a position. `refit` also needs an earlier reload and, if its load has a spot and it isn't told `unmoved`, two landmarks that agree with that load's sightings. It only says that the grid seems to have moved if there's no other reason to refuse.
 - Too few, too straight, flattened and mirrored are each refused with their own reason, the first that applies. A name is only called unknown or repeated if it is.
 - Landmarks on a line, or 20 to 1 or more along one, are never accepted. Those that are called too straight are at least 19.97 to 1.
 - An accepted transform never mirrors. With exact measurements, a mirror image is always refused, and a grid that was only turned and shifted never has its fit refused unless the landmarks were too few or too straight to begin with, or a position is too large.

@@ -18,6 +18,16 @@ pub fn Point.distance_to(self, other: Point) -> F64 {
   across.hypot(along) / 1000.0
 }
 
+// Whether the straight-line distance is at most `limit`. Unlike `distance_to`, it's exact.
+pub fn Point.is_within(self, limit: Microns, other: Point) -> Bool {
+  claim result == (limit >= 0 and @squared_distance(other) <= limit.units * limit.units)
+
+  across = Integer.from_int(@x.units).sub_int(other.x.units)
+  along = Integer.from_int(@y.units).sub_int(other.y.units)
+  squared = across.mul(across).add(along.mul(along))
+  limit >= 0 and squared.compare(Integer.from_int(limit.units).mul_int(limit.units)) <= 0
+}
+
 // The numerator of one coordinate of a transform: per_x * x + per_y * y + shift, in nanometers.
 pub data Row { per_x: Integer, per_y: Integer, shift: Integer }
 

@@ -57,8 +57,25 @@ test "one transform after another applies them in that order, and rounds once" {
 
 expect Point { x: 1, y: 1 }.distance_to(Point { x: -2, y: 5 }) == 5.0
 
+test "a point is within a distance up to the last nanometer" {
+  center = Point { x: 10, y: -10 }
+  (x_sign, y_sign) = (each(-1, 1), each(-1, 1))
+  (across, along, is_within): (Microns, Microns, Bool) = each(
+    (0, 0, true),
+    (5, 0, true),
+    (3, 4, true),
+    (0, 5.001, false),
+    (5, 0.001, false),
+    (4, 4, false),
+  )
+
+  other = Point { x: center.x + across * x_sign, y: center.y + along * y_sign }
+  expect center.is_within(5, other) == is_within
+}
+
 test "a distance across the whole range doesn't overflow" {
   low = Point { x: Microns.units(Int.min_value()), y: 0 }
   high = Point { x: Microns.units(Int.max_value()), y: 0 }
   expect low.distance_to(high) == 18_446_744_073_709_551.615
+  expect not low.is_within(high.x, high)
 }

@@ -37,6 +37,7 @@ pub type Problem =
   | late_landmark
   | no_such_mark(Text)
   | never_reloaded
+  | seems_moved
   | not_a_landmark(Text)
   | sighted_twice(Text)
   | out_of_range(Text)
@@ -48,6 +49,7 @@ pub Problem is Shown {
       :late_landmark => "landmarks can only be added before the first reload"
       :no_such_mark(name) => "no spot or landmark is named {name}"
       :never_reloaded => "there's no fit to replace, since the grid hasn't been reloaded"
+      :seems_moved => "the grid seems to have moved: use reload, or refit --unmoved if it hasn't"
       :not_a_landmark(name) => "no landmark is named {name}"
       :sighted_twice(name) => "the landmark {name} is given twice"
       :out_of_range(name) => "the predicted position of {name} is too large to represent"
@@ -75,8 +77,8 @@ pub type Registry {
   }
 
   // A load that has a spot never gets sightings that agree with its own on fewer than two
-  // landmarks.
-  claim every method { keeps_spots_anchored(old self, self) }
+  // landmarks. `refit` claims the same, unless it's told that the grid hasn't moved.
+  claim every method except [refit] { keeps_spots_anchored(old self, self) }
 
   // A refusal changes nothing, even in a method that's added later.
   claim every method {
@@ -129,12 +131,22 @@ pub fn Registry.reload(edit self, sightings: [Sighting]) -> Fit fails Problem | 
 
 // Replaces the current load's sightings, to correct or add to them while the grid stays in place.
 // Unlike another reload, it doesn't leave the spots noted in this load tied to the worse fit.
-pub fn Registry.refit(edit self, sightings: [Sighting]) -> Fit fails Problem | Refusal {
-  claim succeeds == (@reloads.size > 0 and can_fit(@marks, sightings))
+// If there are such spots, it's refused when the grid seems to have moved, unless `unmoved` says
+// that it hasn't.
+pub fn Registry.refit(edit self, sightings: [Sighting], unmoved: Bool = false) -> Fit
+    fails Problem | Refusal {
+  claim unmoved or keeps_spots_anchored(old self, self)
+  claim succeeds
+    == (@reloads.size > 0
+      and can_fit(@marks, sightings)
+      and (unmoved or (old self).shows_no_move(sightings)))
+
   claim if @reloads.size == 0 {
     fails Problem.never_reloaded
   } else if (old self).fit(sightings) fails reason {
     fails reason
+  } else if fails {
+    fails Problem.seems_moved
   }
 
   claim identical(@marks, old @marks)
@@ -148,8 +160,33 @@ pub fn Registry.refit(edit self, sightings: [Sighting]) -> Fit fails Problem | R
 
   if @reloads.is_empty() { fail Problem.never_reloaded }
   fit = @fit(sightings)
+  has_spots = @marks.any((_, mark) => mark.kind == :spot and mark.load == @load())
+  if has_spots and not unmoved and not two_agree(@reloads[@reloads.size - 1], sightings) {
+    fail Problem.seems_moved
+  }
+
   @reloads[@reloads.size - 1] = sightings
   fit
+}
+
+// Two sightings of a landmark agree if they're at most this far apart.
+const tolerance: Microns = 5
+
+// Whether at least two landmarks are seen about where they were.
+fn two_agree(was: [Sighting], now: [Sighting]) -> Bool {
+  proved require was.all_distinct(sighting => sighting.name)
+  proved require now.all_distinct(sighting => sighting.name)
+  claim result == agree_on_two(was, now)
+
+  positions = Map.of(was, sighting => (sighting.name, sighting.position))
+  agreeing = now.filter(sighting => {
+    positions.get(sighting.name) is some(earlier)
+      and earlier.is_within(tolerance, sighting.position)
+  })
+
+  prove every sighting in agreeing { now.has(sighting) and agrees(was, sighting) }
+  prove if agreeing.size >= 2 { agreeing[0].name != agreeing[1].name }
+  agreeing.size >= 2
 }
 
 // Fits the sightings to the landmarks' original positions, and stores nothing.

@@ -93,6 +93,28 @@ test "a refit mends the spots that were noted under a bad fit" {
   expect grid.locate("late") == point(10, 20)
 }
 
+test "a refit needs two landmarks that stayed, once its load has a spot, unless it's unmoved" {
+  var grid = sample()
+  _ = grid.reload(sight(at => at))
+  has_spot = each(false, true)
+  if has_spot { grid.add(:spot, "late", "B2", point(20, 10)) }
+  before = copy grid
+
+  stayed = each(0..=4)
+  var sightings = sight(at => at)
+  for at in stayed..4 { sightings[at].position.x += 5.001 }
+  sightings.reverse()
+
+  unmoved = each(false, true)
+  if has_spot and stayed < 2 and not unmoved {
+    expect grid.refit(sightings, unmoved) fails Problem.seems_moved
+    expect grid == before
+  } else {
+    _ = grid.refit(sightings, unmoved)
+    expect grid.reloads == [sightings]
+  }
+}
+
 test "noisy reloads leave no trace in a later prediction" (noises: List<[i8; 4]>) {
   var grid = sample()
   for noise in noises {

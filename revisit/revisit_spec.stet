@@ -49,6 +49,12 @@ pub spec fn keeps_spots_anchored(was: Registry, now: Registry) -> Bool {
   }
 }
 
+// Whether a refit gets past the check for a move, which only a load with a spot has.
+pub spec fn Registry.shows_no_move(self, sightings: [Sighting]) -> Bool {
+  not has_a_spot(@marks, @reloads.size + 1)
+    or (@reloads.last() is some(current) and agree_on_two(current, sightings))
+}
+
 spec fn has_a_spot(marks: Map<Label, Mark>, load: Int) -> Bool {
   any _, mark in marks { mark.kind == :spot and mark.load == load }
 }

@@ -20,12 +20,16 @@ type Command =
   | landmark(Note)             // note a landmark, before the first reload
   | spot(Note)                 // note a spot where it is now
   | reload(Found)              // start a new load, given where the landmarks are now
-  | refit(Found)               // replace this load's fit, if the grid hasn't moved since
+  | refit(Found, Override)     // replace this load's fit, if the grid hasn't moved since
   | locate(names: List<Text>)  // predict where these marks, or all of them, are now
   | list                       // print every mark as it was noted
 
 data Note { name: Label, square: Label, x: Microns, y: Microns }
 data Found { landmarks: List<SightingOperand> }
+
+data Override {
+  unmoved: Bool,  // the grid hasn't moved, though the positions suggest that it has
+}
 
 Options is cli.Cli { file as "FILE", command as "COMMAND" }
 Note is cli.Cli { name as "NAME", square as "SQUARE", x as "X", y as "Y" }
@@ -65,8 +69,8 @@ fn run(file: Path, command: Command) -> Text {
       fit = registry.reload(found.sightings())
       report.fit(fit, registry.load())
     })
-    :refit(found) => change_registry(file, (edit registry) => {
-      fit = registry.refit(found.sightings())
+    :refit(found, override) => change_registry(file, (edit registry) => {
+      fit = registry.refit(found.sightings(), override.unmoved)
       report.fit(fit, registry.load())
     })
     :locate(names) => report.locations(Registry.from_json(io.read(file)), names)

@@ -185,6 +185,88 @@ test "a refit in place of a reload is refused, and the reload then finds the spo
   })
 }
 
+test "a refit is accepted if two landmarks are within 5 micrometers" with scenarios {
+  with_late_spot(() => {
+    expect run_command("grid refit tear=103,54 dust=903,54 crack=103,854 fold=903,854") == printed([
+      "load 2: rotated 0.00 degrees, scaled by 1.0000 to 1.0000",
+      "landmark   miss",
+      "tear      0.000",
+      "dust      0.000",
+      "crack     0.000",
+      "fold      0.000",
+    ])
+  })
+}
+
+test "a landmark doesn't count if it's farther, or wasn't sighted in this load" with scenarios {
+  sightings = each(
+    "tear=100,50 dust=900,55.001 crack=94.999,850 fold=900,850",
+    "tear=0,0 dust=800,0 crack=0,800 fold=800,800",
+    // Each is where another one was.
+    "tear=900,50 dust=900,850 crack=100,50 fold=100,850",
+  )
+
+  with_late_spot(() => expect_failure("grid refit {sightings}", 1, seems_moved))
+}
+
+test "a refit is compared with the sightings that it would replace" with scenarios {
+  with_late_spot(() => {
+    expect run_command("grid refit tear=104,50 dust=904,50 crack=104,850").exit_code == 0
+    expect_failure("grid refit tear=98,50 dust=898,50 crack=98,850", 1, seems_moved)
+    expect run_command("grid refit tear=108,50 dust=908,50 crack=108,850").exit_code == 0
+  })
+}
+
+test "any good refit is accepted with --unmoved, or if its load has no spot" with scenarios {
+  (noted_first, noted_last, option) = each(
+    ("spot other B2 1 2", "spot cell D3 300 450", "--unmoved"),
+    ("spot cell D3 200 400", "list", ""),
+  )
+
+  with_commands(
+    [
+      "landmark tear A1 0 0",
+      "landmark dust A9 800 0",
+      "landmark crack J1 0 800",
+      noted_first,
+      "reload tear=100,50 dust=900,50 crack=100,850",
+      noted_last,
+    ],
+    () => {
+      expect run_command("grid refit {option} tear=-40,20 dust=760,20 crack=-40,820") == printed([
+        "load 2: rotated 0.00 degrees, scaled by 1.0000 to 1.0000",
+        "landmark   miss",
+        "tear      0.000",
+        "dust      0.000",
+        "crack     0.000",
+        "Three landmarks always fit exactly, so it takes a fourth to show an error.",
+      ])
+    },
+  )
+}
+
+test "a refit's other refusals come first, and --unmoved skips none of them" with scenarios {
+  option = each("", "--unmoved")
+  (sightings, reason) = each(
+    ("tear=0,0 dust=800,0", "too few landmarks: a fit needs 3, and this has 2"),
+    ("tear=0,0 dust=800,0 crack=400,1", "the landmarks' new positions lie on or near one line"),
+    (
+      "tear=0,0 dust=-800,0 crack=0,800",
+      "the landmarks imply a mirror image: did the grid go in upside down?",
+    ),
+    ("tear=100,50 tear=100,50 crack=0,800", "the landmark tear is given twice"),
+    ("tear=0,0 dust=800,0 cell=300,450", "no landmark is named cell"),
+  )
+
+  with_late_spot(() => expect_failure("grid refit {option} {sightings}", 1, "refused: {reason}"))
+}
+
+test "only refit takes --unmoved" with scenarios {
+  with_grid(() => {
+    expect run_command("grid reload --unmoved a=0,0 b=100,0 d=0,100").exit_code == 2
+  })
+}
+
 test "a fit is reported however large or small its scale is" {
   most = Microns.units(Int.max_value())
   was: Microns = each(0.001, most)
@@ -232,7 +314,8 @@ const refit = "grid refit a=7,0 b=107,0 d=7,100"
 
 test "a refit takes turns with another command" with scenarios {
   other = each(Writer.spot, Writer.reload)
-  with_reloaded_grid(() => check_concurrent(refit, other.arguments))
+  option = each("", "--unmoved")
+  with_reloaded_grid(() => check_concurrent("{refit} {option}", other.arguments))
 }
 
 test "whatever fails in a refit, the registry is the old one or the new one" with scenarios {
