@@ -51,7 +51,7 @@ The proofs assume the claims of Stet's own libraries, such as its big integers a
 - Unless `refit` is told `unmoved`, no method replaces the sightings of a load that has a spot by ones that agree with them, to within 5 µm, on fewer than two landmarks.
 - In any registry, even after more spots are added or it's read by `from_json`, every stored reload still fits.
 - `from_json` accepts whatever `to_json` wrote, and gives the same marks and reloads.
-- The command writes only by creating a new file or by updating one. The registry that it encodes for an update has every mark that it read, unchanged. Getting those bytes into the file is only tested.
+- The command writes only by creating a new file or by updating one. The registry that it encodes for an update has every mark that it read, unchanged. Unless the command is `refit --unmoved`, it also keeps the rule above on the sightings of a load that has a spot. Getting those bytes into the file is only tested.
 
 **Accepting and refusing**
 - `fit`, `reload` and `refit` accept sightings just when they name different landmarks, there are at least three, they aren't too straight at first or now, and their fit neither flattens nor mirrors the grid, nor gives a landmark too large a position. `refit` also needs an earlier reload and, if its load has a spot and it isn't told `unmoved`, two landmarks that agree with that load's sightings. It only says that the grid seems to have moved if there's no other reason to refuse.

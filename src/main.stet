@@ -58,6 +58,13 @@ fn Found.sightings(self) -> List<Sighting> { @landmarks.map(operand => operand.s
 
 // Returns what to print.
 fn run(file: Path, command: Command) -> Text {
+  // Only `--unmoved` lets a command cut a spot off from the sightings of its load.
+  claim before encode(now) {
+    command is :new
+      or (command is :refit(_, override) and override.unmoved)
+      or (last Registry.from_json(_) returned was and revisit.keeps_spots_anchored(was, now))
+  }
+
   match command {
     :new => {
       io.save_new(file, encode(Registry.new()))
