@@ -166,6 +166,18 @@ test "a spot that's noted after a reload is found after the next" with scenarios
   })
 }
 
+// The line that follows a refused reload.
+fn still_in(load: Int) -> Text {
+  "revisit: still in load {load}: note nothing until a reload is accepted"
+}
+
+test "a refused reload says to note nothing" with scenarios {
+  with_commands(["landmark tear A1 0 0", "landmark dust A9 800 0", "spot cell D3 200 400"], () => {
+    reason = "too few landmarks: a fit needs 3, and this has 2"
+    expect_failure("grid reload tear=100,50 dust=900,50", 1, "refused: {reason}\n{still_in(1)}")
+  })
+}
+
 const seems_moved =
   "refused: the grid seems to have moved: use reload, or refit --unmoved if it hasn't"
 
