@@ -178,6 +178,50 @@ test "a refused reload says to note nothing" with scenarios {
   })
 }
 
+// Commands for `with_grid`. Between them, the reloads are accepted and refused in every way.
+table Attempt       | arguments: Str {
+  good_reload       | "reload a=0,0 b=0,-100 d=100,0"
+  too_few           | "reload a=0,0 b=100,0"
+  originals_in_line | "reload a=0,0 b=100,0 e=0,100"
+  sightings_in_line | "reload a=0,0 b=100,0 c=200,1"
+  flattened         | "reload a=100,0 b=0,0 c=100,100 d=0,100"
+  mirrored          | "reload a=0,0 b=-100,0 d=0,100"
+  twice             | "reload a=0,0 b=100,0 a=0,100"
+  unknown           | "reload a=0,0 b=100,0 cell=30,40"
+  too_large         | "reload a=4e15,0 b=9e15,0 c=9e15,9e15 d=0,9e15"
+  malformed         | "reload a=0"
+  landmark          | "landmark e A5 50 0"
+  spot              | "spot f B2 3 4"
+  moved_refit       | "refit a=7,0 b=107,0 d=7,100"
+  short_refit       | "refit a=0,0 b=100,0"
+  locate            | "locate nobody"
+}
+
+test "every refused reload, and nothing else, says which load it's still in" (
+  attempts: [Attempt; 6],
+) with scenarios {
+  with_grid(() => {
+    var load = 1
+    for attempt in attempts {
+      before = read_file("grid")
+      outcome = run_command("grid {attempt.arguments}")
+      is_reload = attempt.arguments.starts_with("reload")
+      if is_reload and outcome.exit_code == 1 {
+        expect outcome.stderr.starts_with("revisit: refused: ")
+        expect outcome.stderr.lines()[1..] == [still_in(load)]
+      } else {
+        expect not (outcome.stdout + outcome.stderr).contains("still in load")
+      }
+
+      if outcome.exit_code != 0 {
+        expect read_file("grid") == before
+      } else if is_reload {
+        load += 1
+      }
+    }
+  })
+}
+
 const seems_moved =
   "refused: the grid seems to have moved: use reload, or refit --unmoved if it hasn't"
 
