@@ -1,7 +1,6 @@
 # Notes
 
 ## Open questions
-- **Should a refused reload stop marks from being noted?** A refusal stores nothing, as the spec asks, so the next mark counts as part of the load before, though the grid has moved. If a reload is refused for having two landmarks, and a third is then added, the next fit shows no misses, and its predictions are wrong: by 70 µm in one trial, after a shift of 110 µm. Stopping that means recording the refusal.
 - **May the fit of an ended load be corrected, or a mark removed?** Neither can be. A mistyped sighting that's noticed after the next reload skews that load's spots for good. And `locate` with no names is refused if any one prediction is too large, though the others can be located by name.
 - **May marks be added after a reload?** The spec doesn't say. A spot may: it's stored as it was measured, with the number of its load. A landmark may not, since later fits would then rest on an earlier one, and errors could pile up.
 - **Should a doubtful fit be refused?** The spec only asks that the misses be reported, so it's accepted, and the operator judges. That goes for large misses, for a scale far from 1, as from millimeters in place of micrometers, and for landmarks that are bunched together. With three that are 5 µm apart, errors of 0.2 µm put a spot 1 mm away off by 40 µm, and no miss shows it.

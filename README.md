@@ -18,6 +18,7 @@ A library and a small command that remember spots on a microscope specimen grid,
     spot noted in load 1
     $ revisit grid.json reload tear=40,-15 dust=40,785 crack=840,-15
     revisit: refused: the landmarks imply a mirror image: did the grid go in upside down?
+    revisit: still in load 1: note nothing until a reload is accepted
     $ revisit grid.json reload tear=40,-15 dust=40,785 crack=-760,-15 fold=-758,785
     load 2: rotated 89.96 degrees, scaled by 0.9985 to 1.0003
     landmark   miss
@@ -30,7 +31,7 @@ A library and a small command that remember spots on a microscope specimen grid,
     cell  spot  D3      -270.299  235.000
 
 - Run `reload` each time the grid goes back in, before you note more spots. Any three or more landmarks will do, and the farther apart the better. A large miss, or a scale far from 1, suggests a mistaken one.
-- If a reload is refused, note nothing until one is accepted. A mark would count as part of the load before, and spoil its own prediction or, if it's a landmark, all of them.
+- If a reload is refused, a second line on standard error says to note nothing until one is accepted. A refusal stores nothing, so a mark that's noted anyway counts in the old load, and spoils its own prediction or, if it's a landmark, all of them.
 - `refit` takes the same operands, and replaces the current load's fit. Use it to correct a position, or to use more landmarks, while the grid is still in.
 - Once a spot has been noted in this load, a refit is refused, as "the grid seems to have moved", unless at least two of its landmarks are at most 5 µm, in a straight line, from the sightings that it would replace. Any other refusal comes first. `refit --unmoved` skips just this check, for when most of those sightings were mistyped.
 - A move of 5 µm or less isn't noticed. That's measured at the landmarks, so a slight turn about two that are close together isn't either, though it moves a distant spot by more. Such a refit misplaces the spots noted in this load, as `--unmoved` does after any move.

@@ -56,6 +56,9 @@ SightingOperand is FromText {
 
 fn Found.sightings(self) -> List<Sighting> { @landmarks.map(operand => operand.sighting) }
 
+// The grid has probably moved, but a refusal stores nothing, so the registry is still in `load`.
+data RefusedReload { reason: Text, load: Int }
+
 // Returns what to print.
 fn run(file: Path, command: Command) -> Text {
   // Only `--unmoved` lets a command cut a spot off from the sightings of its load.
@@ -73,7 +76,10 @@ fn run(file: Path, command: Command) -> Text {
     :landmark(note) => add(file, :landmark, note)
     :spot(note) => add(file, :spot, note)
     :reload(found) => change_registry(file, (edit registry) => {
-      fit = registry.reload(found.sightings())
+      fit = registry.reload(found.sightings()) catch reason {
+        fail RefusedReload { reason: "{reason}", load: registry.load() }
+      }
+
       report.fit(fit, registry.load())
     })
     :refit(found, override) => change_registry(file, (edit registry) => {
@@ -124,6 +130,10 @@ fn main() -> u8 {
     return match failure {
       revisit.Problem(problem) => report_error(1, "refused: {problem}")
       revisit.Refusal(refusal) => report_error(1, "refused: {refusal}")
+      RefusedReload(refused) => {
+        _ = report_error(1, "refused: {refused.reason}")
+        report_error(1, "still in load {refused.load}: note nothing until a reload is accepted")
+      }
       revisit.Damaged(damage) => report_error(2, "{damage}")
       io.Error(e) => report_error(2, "{e}")
     }

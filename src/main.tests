@@ -141,7 +141,8 @@ test "a refusal gives its reason, and leaves the file as it was" with scenarios 
     ("locate cell e", "no spot or landmark is named e"),
   )
 
-  with_grid(() => expect_failure("grid {arguments}", 1, "refused: {reason}"))
+  reminder = if arguments.starts_with("reload") { "\n{still_in(1)}" } else { "" }
+  with_grid(() => expect_failure("grid {arguments}", 1, "refused: {reason}{reminder}"))
 }
 
 test "a refusal after a reload leaves the file as it was" with scenarios {
@@ -364,6 +365,10 @@ test "two commands at once act as if one ran after the other" (first: Writer, se
 
 test "whatever fails, the registry is the old one or the new one" (writer: Writer) with scenarios {
   with_grid(() => check_all_or_nothing(writer.arguments, reads: ["grid list", "grid locate"]))
+}
+
+test "a refused reload takes turns with another command" (other: Writer) with scenarios {
+  with_grid(() => check_concurrent("grid reload a=0,0 b=100,0 e=0,100", other.arguments))
 }
 
 const refit = "grid refit a=7,0 b=107,0 d=7,100"

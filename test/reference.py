@@ -15,7 +15,7 @@ random.seed(1)
 def run(*arguments, refusal=None):
     command = [os.environ["PROGRAM"], "grid.json", *arguments]
     result = subprocess.run(command, capture_output=True, text=True)
-    expected = (1, f"revisit: refused: {refusal}\n") if refusal else (0, "")
+    expected = (1, "".join(f"revisit: {line}\n" for line in refusal)) if refusal else (0, "")
     assert (result.returncode, result.stderr) == expected, result.stderr
     return [line.split() for line in result.stdout.splitlines()]
 
@@ -100,7 +100,8 @@ def check(landmark_count, spot_count):
         operands = [f"{name}={x / 1000},{y / 1000}" for name, (x, y) in zip(landmarks, seen)]
         if is_too_straight(landmarks.values()):
             reason = "the landmarks' original positions lie on or near one line"
-            run("reload", *operands, refusal=reason)
+            reminder = "still in load 1: note nothing until a reload is accepted"
+            run("reload", *operands, refusal=[f"refused: {reason}", reminder])
             continue
 
         report = run("reload", *operands)
