@@ -73,5 +73,5 @@ The proofs assume the claims of Stet's own libraries, such as its big integers a
 - The distance of a miss, the rotation and the scales, which are worked out in floats.
 - That the formula for a flattened fit means 20 to 1.
 - That malformed JSON is refused, and the wording of each refusal.
-- The rest of the command: reading its operands, which method it calls, what it prints, its exit codes and that it doesn't panic. So is that a refusal leaves the file alone, and that crashes and simultaneous runs lose nothing.
-- A script compares the command with a separate solver, on noisy reloads of up to 52,000 marks.
+- The rest of the command: reading its operands, which method it calls, what it prints, the line after a refused reload, its exit codes and that it doesn't panic. So is that a refusal leaves the file alone, and that crashes and simultaneous runs lose nothing.
+- A script compares the command with a separate solver, on noisy reloads and refits of up to 52,000 marks.

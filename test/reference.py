@@ -10,6 +10,7 @@ from fractions import Fraction
 from statistics import covariance
 
 random.seed(1)
+refit_noise = random.Random(2)
 
 
 def run(*arguments, refusal=None):
@@ -79,6 +80,25 @@ def reload(positions):
     ]
 
 
+def operands_for(names, positions):
+    return [f"{name}={x / 1000},{y / 1000}" for name, (x, y) in zip(names, positions)]
+
+
+def refit(names, seen):
+    """Measures the landmarks again, in a load that has a spot, and returns the new sightings. The
+    noise leaves about two of them within 5 micrometers, however many there are."""
+    reach = round(3000 * math.sqrt(len(seen)))
+    again = [tuple(value + refit_noise.randint(-reach, reach) for value in at) for at in seen]
+    operands = operands_for(names, again)
+    if sum(math.dist(was, now) <= 5000 for was, now in zip(seen, again)) >= 2:
+        run("refit", *operands)
+    else:
+        reason = "the grid seems to have moved: use reload, or refit --unmoved if it hasn't"
+        run("refit", *operands, refusal=[f"refused: {reason}"])
+        run("refit", "--unmoved", *operands)
+    return again
+
+
 def check(landmark_count, spot_count):
     landmarks, spots = scatter("l", landmark_count), scatter("s", spot_count)
     marks = {
@@ -97,7 +117,7 @@ def check(landmark_count, spot_count):
             for name, (x, y) in {**landmarks, **spots}.items()
         }
 
-        operands = [f"{name}={x / 1000},{y / 1000}" for name, (x, y) in zip(landmarks, seen)]
+        operands = operands_for(landmarks, seen)
         if is_too_straight(landmarks.values()):
             reason = "the landmarks' original positions lie on or near one line"
             reminder = "still in load 1: note nothing until a reload is accepted"
@@ -114,9 +134,11 @@ def check(landmark_count, spot_count):
         located = {row[0]: [Fraction(cell) * 1000 for cell in row[3:]] for row in run("locate")[1:]}
         assert located == expected
 
-        # Later loads have to find this spot through the inverse of this noisy fit.
+        # Later loads have to find this spot through the inverse of this noisy fit, or its refit.
         [(name, (x, y))] = scatter(f"late{load}-", 1).items()
         run("spot", name, "B2", str(x / 1000), str(y / 1000))
+        if load == 3:
+            fit = [solve(landmarks.values(), targets) for targets in zip(*refit(landmarks, seen))]
         spots[name] = undo(fit, (x, y))
 
 
