@@ -1,9 +1,7 @@
 # Notes
 
 ## Open questions
-- **May the fit of an ended load be corrected, or a mark removed?** Neither can be. A mistyped sighting that's noticed after the next reload skews that load's spots for good. And `locate` with no names is refused if any one prediction is too large, though the others can be located by name.
-- **May marks be added after a reload?** The spec doesn't say. A spot may: it's stored as it was measured, with the number of its load. A landmark may not, since later fits would then rest on an earlier one, and errors could pile up.
-- **Should a doubtful fit be refused?** The spec only asks that the misses be reported, so it's accepted, and the operator judges. That goes for large misses, for a scale far from 1, as from millimeters in place of micrometers, and for landmarks that are bunched together. With three that are 5 µm apart, errors of 0.2 µm put a spot 1 mm away off by 40 µm, and no miss shows it.
+- **Should the two landmarks that let a refit through have to be far apart?** Any two count. If they're 100 µm apart and the grid turns 5 degrees about their middle, each moves only 4.4 µm. A refit typed in place of a reload is then accepted, and a spot 1 mm away is 87 µm off.
 
 ## Rules that must always hold
 1. A position that I noted for a spot or a landmark is never overwritten or lost.
@@ -17,6 +15,11 @@
 ## Other rules
 - Spots and landmarks share one set of names, which are compared exactly. A name or a grid square is any text that isn't blank, and a square is only a label.
 - A mark can't be changed or removed. Leave a mistyped landmark out of the fits.
+- A spot may be added after a reload, and a landmark may not.
+- The sightings of a load that has ended can't be changed, even if one was mistyped.
+- Each refit is compared with the sightings that it replaces, and not with the load's first ones, so several moves of 5 µm or less can add up.
+- A doubtful fit is accepted, with its misses reported. That goes for large misses, a scale far from 1 and landmarks that are bunched together.
+- `locate` is refused if a prediction that it was asked for is too large to represent. With no names, it's asked for all of them.
 - A position with a digit beyond the third decimal place is refused, and not rounded, since it may be in the wrong unit.
 - A fit that would squash the grid by 20 to 1 or more is refused too, since its predictions would lie near one line. Swapping two landmarks can cause that.
 - A fit is refused if it names a landmark twice, or names something that isn't one.
