@@ -6,7 +6,7 @@
 ## Rules that must always hold
 1. A position that I noted for a spot or a landmark is never overwritten or lost.
 2. A refusal leaves everything stored as it was.
-3. A fit is refused, with the reason, if my landmarks are too few, lie on or near one line, or imply a mirror image. Good landmarks aren't refused.
+3. A fit is refused, with the reason, if my landmarks are too few, lie on or near one line, or imply a mirror image. Good landmarks aren't refused, except by a refit that would break rule 7.
 4. An accepted fit is the least-squares one: no affine transform misses my landmarks by less.
 5. Errors don't pile up. Where a spot is predicted doesn't depend on the reloads between the one in which I noted it and the latest.
 6. Each accepted fit tells me how far every landmark that I gave it misses.

@@ -58,7 +58,7 @@ The proofs assume the claims of Stet's own libraries, such as its big integers a
 - `fit`, `reload` and `refit` accept sightings just when they name different landmarks, there are at least three, they aren't too straight at first or now, and their fit neither flattens nor mirrors the grid, nor gives a landmark too large a position. `refit` also needs an earlier reload and, if its load has a spot and it isn't told `unmoved`, two landmarks that agree with that load's sightings. It only says that the grid seems to have moved if there's no other reason to refuse.
 - Too few, too straight, flattened and mirrored are each refused with their own reason, the first that applies. A name is only called unknown or repeated if it is.
 - Landmarks on a line, or 20 to 1 or more along one, are never accepted. Those that are called too straight are at least 19.97 to 1.
-- An accepted transform never mirrors. With exact measurements, a mirror image is always refused, and a grid that was only turned and shifted never has its fit refused unless the landmarks were too few or too straight to begin with, or a position is too large.
+- An accepted transform never mirrors. With exact measurements, a mirror image is always refused, and a grid that was only turned and shifted never has its fit refused unless the landmarks were too few or too straight to begin with, or a position is too large. `refit` may still refuse that fit because the grid has moved.
 
 **Fitting and finding**
 - No affine transform with rational coefficients has a smaller sum of squared misses than an accepted fit.
