@@ -18,6 +18,9 @@ pub type Refusal = fitting.Refusal
 pub type Label = Text where not it.is_blank(), "can't be blank"
 pub type Kind = landmark | spot
 
+// The largest miss that a new fit may have.
+pub type Tolerance = Microns where it > 0, "must be above 0"
+
 // A place on the grid, just as it was noted. `load` says when: 1 is before the first reload.
 pub data Mark { kind: Kind, square: Label, position: Point, load: Int }
 
@@ -57,10 +60,11 @@ pub Problem is Shown {
   }
 }
 
-// One grid. It holds only measurements, and nothing that a fit has worked out.
+// One grid. It holds only measurements and a tolerance, and nothing that a fit has worked out.
 pub type Registry {
   pub readonly marks: Map<Label, Mark>,
   pub readonly reloads: List<List<Sighting>>,
+  pub readonly tolerance: Tolerance?,
 }
   // Every stored reload still fits, and every mark was noted in a load that there has been.
   claim is_sound(@marks, @reloads)
@@ -80,15 +84,25 @@ pub type Registry {
   // landmarks. `refit` claims the same, unless it's told that the grid hasn't moved.
   claim every method except [refit] { keeps_spots_anchored(old self, self) }
 
+  claim every method except [set_tolerance] { @tolerance == old @tolerance }
+
   // A refusal changes nothing, even in a method that's added later.
   claim every method {
     if fails { identical(self, old self) }
   }
 
-pub fn Registry.new() -> Registry { Registry { marks: Map(), reloads: [] } }
+pub fn Registry.new() -> Registry { Registry { marks: Map(), reloads: [], tolerance: none } }
 
 // The number of the current load, counting from 1.
 pub fn Registry.load(self) -> Int { @reloads.size + 1 }
+
+// Sets or removes the tolerance for later fits. The stored ones stay as they are.
+pub fn Registry.set_tolerance(edit self, tolerance: Tolerance?) {
+  claim @tolerance == tolerance
+  claim identical(@marks, old @marks) and @reloads == old @reloads
+
+  @tolerance = tolerance
+}
 
 // Notes a mark at the stage position that it has in the current load.
 pub fn Registry.add(edit self, kind: Kind, name: Label, square: Label, position: Point)
@@ -170,7 +184,7 @@ pub fn Registry.refit(edit self, sightings: [Sighting], unmoved: Bool = false) -
 }
 
 // Two sightings of a landmark agree if they're at most this far apart.
-const tolerance: Microns = 5
+const max_drift: Microns = 5
 
 // Whether at least two landmarks are seen about where they were.
 fn two_agree(was: [Sighting], now: [Sighting]) -> Bool {
@@ -181,7 +195,7 @@ fn two_agree(was: [Sighting], now: [Sighting]) -> Bool {
   positions = Map.of(was, sighting => (sighting.name, sighting.position))
   agreeing = now.filter(sighting => {
     positions.get(sighting.name) is some(earlier)
-      and earlier.is_within(tolerance, sighting.position)
+      and earlier.is_within(max_drift, sighting.position)
   })
 
   prove every sighting in agreeing { now.has(sighting) and agrees(was, sighting) }
@@ -376,11 +390,13 @@ fn pair_up(marks: Map<Label, Mark>, sightings: [Sighting]) -> List<Pair> fails P
 }
 
 // What a file holds. It only becomes a Registry once `from_json` has checked it.
-data Saved { marks: Map<Label, Mark>, reloads: List<List<Sighting>> }
+data Saved { marks: Map<Label, Mark>, reloads: List<List<Sighting>>, tolerance: Tolerance? }
 
 Saved is Json { is_saved = true }
 
-fn Registry.saved(self) -> Saved { Saved { marks: @marks, reloads: @reloads } }
+fn Registry.saved(self) -> Saved {
+  Saved { marks: @marks, reloads: @reloads, tolerance: @tolerance }
+}
 
 pub data Damaged { reason: Text }
 
@@ -395,7 +411,9 @@ pub fn Registry.from_json(contents: [u8]) -> Registry fails Damaged {
   claim if json.decode_saved<Saved>(contents) returns saved {
     succeeds == is_sound(saved.marks, saved.reloads)
       and if succeeds {
-        identical(result.marks, saved.marks) and result.reloads == saved.reloads
+        identical(result.marks, saved.marks)
+          and result.reloads == saved.reloads
+          and result.tolerance == saved.tolerance
       }
   } else {
     fails
@@ -434,10 +452,10 @@ pub fn Registry.from_json(contents: [u8]) -> Registry fails Damaged {
     }
   }
 
-  Registry { marks: saved.marks, reloads: saved.reloads }
+  Registry { marks: saved.marks, reloads: saved.reloads, tolerance: saved.tolerance }
 }
 
-// What's saved can always be read, and has the same marks and reloads.
+// What's saved can always be read, and has the same marks, reloads and tolerance.
 pub proof fn saving_loses_nothing(registry: Registry) {
   claim Registry.from_json(registry.to_json()) == registry
 }

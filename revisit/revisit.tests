@@ -206,9 +206,15 @@ test "a refit in place of a reload never leaves a spot more than 5 micrometers o
   expect grid.locate("late").distance_to(really_at) <= 5.0
 }
 
-test "a registry reads back as it was saved" (name: Label, square: Label, position: Point) {
+test "a registry reads back as it was saved" (
+  name: Label,
+  square: Label,
+  position: Point,
+  tolerance: Tolerance?,
+) {
   var grid = sample()
   _ = grid.reload(sight(at => point(-at.y, at.x)))
+  grid.set_tolerance(tolerance)
   grid.add(:spot, "spot {name}", square, position)
   expect Registry.from_json(grid.to_json()) == grid
 }
@@ -224,6 +230,8 @@ test "a damaged registry is refused" {
     (`"x":107`, `"x":-107`),
     (`"cell":`, `"a":`),
     (`"reloads"`, `"extra":1,"reloads"`),
+    (`"reloads"`, `"tolerance":0,"reloads"`),
+    (`"reloads"`, `"tolerance":-5,"reloads"`),
     (`]]}`, `]`),
   )
 

@@ -4,7 +4,7 @@
 import cli
 import io
 import json
-import revisit { Kind, Label, Microns, Point, Registry, Sighting }
+import revisit { Kind, Label, Microns, Point, Registry, Sighting, Tolerance }
 import system
 import ./report
 
@@ -21,11 +21,13 @@ type Command =
   | spot(Note)                 // note a spot where it is now
   | reload(Found)              // start a new load, given where the landmarks are now
   | refit(Found, Override)     // replace this load's fit, if the grid hasn't moved since
+  | tolerance(Limit)           // print or set the largest miss that a new fit may have
   | locate(names: List<Text>)  // predict where these marks, or all of them, are now
   | list                       // print every mark as it was noted
 
 data Note { name: Label, square: Label, x: Microns, y: Microns }
 data Found { landmarks: List<SightingOperand> }
+data Limit { operand: ToleranceOperand? }
 
 data Override {
   unmoved: Bool,  // the grid hasn't moved, though the positions suggest that it has
@@ -34,6 +36,7 @@ data Override {
 Options is cli.Cli { file as "FILE", command as "COMMAND" }
 Note is cli.Cli { name as "NAME", square as "SQUARE", x as "X", y as "Y" }
 Found is cli.Cli { landmarks as "NAME=X,Y" }
+Limit is cli.Cli { operand as "D" }
 
 data SightingOperand { sighting: Sighting }
 
@@ -51,6 +54,23 @@ SightingOperand is FromText {
     (x, some(y)) = numbers.cut(',') else return none
     position = Point { x: try Microns.read(x), y: try Microns.read(y) }
     SightingOperand { sighting: Sighting { name: try Label.of(name), position } }
+  }
+}
+
+data ToleranceOperand { tolerance: Tolerance? }
+
+ToleranceOperand is Shown {
+  fn text(self) -> Text {
+    if @tolerance is some(tolerance) { "{tolerance}" } else { "off" }
+  }
+}
+
+ToleranceOperand is FromText {
+  misfit = "must be off, or a number above 0 with up to three decimal places"
+
+  fn read(text: Str) -> ToleranceOperand? {
+    if text == "off" { return ToleranceOperand { tolerance: none } }
+    ToleranceOperand { tolerance: try Tolerance.of(try Microns.read(text)) }
   }
 }
 
@@ -86,9 +106,21 @@ fn run(file: Path, command: Command) -> Text {
       fit = registry.refit(found.sightings(), override.unmoved)
       report.fit(fit, registry.load())
     })
+    :tolerance(limit) => match limit.operand {
+      some(operand) => change_registry(file, (edit registry) => {
+        registry.set_tolerance(operand.tolerance)
+        tolerance_line(registry)
+      })
+      none => tolerance_line(Registry.from_json(io.read(file)))
+    }
     :locate(names) => report.locations(Registry.from_json(io.read(file)), names)
     :list => report.marks(Registry.from_json(io.read(file)))
   }
+}
+
+fn tolerance_line(registry: Registry) -> Text {
+  operand = ToleranceOperand { tolerance: registry.tolerance }
+  "tolerance {operand}\n"
 }
 
 fn add(file: Path, kind: Kind, note: Note) -> Text {

@@ -324,6 +324,47 @@ test "only refit takes --unmoved" with scenarios {
   })
 }
 
+test "a tolerance is kept in the file until it's turned off" with scenarios {
+  (given, shown) = each(("5", "5.000"), ("0.001", "0.001"), ("1234.5", "1234.500"))
+  with_reloaded_grid(() => {
+    before = read_file("grid")
+    expect run_command("grid tolerance {given}") == printed(["tolerance {shown}"])
+    expect run_command("grid tolerance") == printed(["tolerance {shown}"])
+    expect run_command("grid tolerance off") == printed(["tolerance off"])
+    expect read_file("grid") == before
+  })
+}
+
+test "new grids and old files have no tolerance, and asking writes nothing" with scenarios {
+  with_grid(() => {
+    expect run_command("other new") == CommandResult {}
+    expect run_command("other tolerance") == printed(["tolerance off"])
+    old_file = `{"marks":{},"reloads":[]}`
+    write_file("grid", old_file)
+    expect run_command("grid tolerance") == printed(["tolerance off"])
+    expect read_file("grid") == old_file
+  })
+}
+
+test "a bad tolerance is a usage error" with scenarios {
+  operands = each("0", "-5", "0.0001", "5.0001", "nan", "1e99", "on", "OFF", "''", "5 6", "off 5")
+  with_grid(() => {
+    before = read_file("grid")
+    expect run_command("grid tolerance {operands}").exit_code == 2
+    expect read_file("grid") == before
+  })
+}
+
+test "a tolerance neither alters nor rejects a stored fit" with scenarios {
+  with_reloaded_grid(() => {
+    expect run_command("grid spot late B2 20 -10").exit_code == 0
+    expect run_command("grid reload a=0,0 b=100,0 c=104,100 d=0,100").exit_code == 0
+    located = run_command("grid locate")
+    expect run_command("grid tolerance 0.5").exit_code == 0
+    expect run_command("grid locate") == located
+  })
+}
+
 test "a fit is reported however large or small its scale is" {
   most = Microns.units(Int.max_value())
   was: Microns = each(0.001, most)
@@ -356,6 +397,7 @@ table Writer | arguments: Str {
   landmark   | "grid landmark e B2 1 2"
   spot       | "grid spot f B2 3 4"
   reload     | "grid reload a=500,0 b=500,100 c=400,100"
+  tolerance  | "grid tolerance 5"
 }
 
 test "two commands at once act as if one ran after the other" (first: Writer, second: Writer)
@@ -374,7 +416,7 @@ test "a refused reload takes turns with another command" (other: Writer) with sc
 const refit = "grid refit a=7,0 b=107,0 d=7,100"
 
 test "a refit takes turns with another command" with scenarios {
-  other = each(Writer.spot, Writer.reload)
+  other = each(Writer.spot, Writer.reload, Writer.tolerance)
   option = each("", "--unmoved")
   with_reloaded_grid(() => check_concurrent("{refit} {option}", other.arguments))
 }
