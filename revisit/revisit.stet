@@ -4,7 +4,7 @@ pub module
 // This covers the whole library, and any file that `from_json` is given.
 must not panic
 
-part revisit_spec
+part revisit_spec, revisit_tolerance
 
 import json { Json }
 import ./fitting { Pair, are_good, best_fit, is_least_squares, moved_by }
@@ -44,6 +44,8 @@ pub type Problem =
   | not_a_landmark(Text)
   | sighted_twice(Text)
   | out_of_range(Text)
+  | too_few_to_check(Int)
+  | misses_over(Tolerance)
 
 pub Problem is Shown {
   fn text(self) -> Text {
@@ -56,6 +58,8 @@ pub Problem is Shown {
       :not_a_landmark(name) => "no landmark is named {name}"
       :sighted_twice(name) => "the landmark {name} is given twice"
       :out_of_range(name) => "the predicted position of {name} is too large to represent"
+      :too_few_to_check(count) => "too few landmarks: a tolerance needs 4, and this has {count}"
+      :misses_over(tolerance) => "the misses are over {tolerance}"
     }
   }
 }
@@ -126,19 +130,20 @@ pub fn Registry.add(edit self, kind: Kind, name: Label, square: Label, position:
   }
 }
 
-// Starts a new load, given where some or all of the landmarks are now.
-pub fn Registry.reload(edit self, sightings: [Sighting]) -> Fit fails Problem | Refusal {
-  claim succeeds == can_fit(@marks, sightings)
-  claim if (old self).fit(sightings) fails reason { fails reason }
+// Starts a new load, given where some or all of the landmarks are now. It's fitted as by `fit`.
+pub fn Registry.reload(edit self, sightings: [Sighting], any_miss: Bool = false) -> Fit
+    fails Problem | Refusal {
+  claim succeeds == (old self).accepts(sightings, any_miss)
+  claim if (old self).fit(sightings, any_miss) fails reason { fails reason }
   claim identical(@marks, old @marks)
   claim if fails { identical(self, old self) }
   claim if succeeds {
     @reloads == old @reloads + [sightings] and @reports_every_miss(sightings, result)
   }
 
-  claim if succeeds { result == (old self).fit(sightings) }
+  claim if succeeds { result == (old self).fit(sightings, any_miss) }
 
-  fit = @fit(sightings)
+  fit = @fit(sightings, any_miss)
   @reloads.push(sightings)
   fit
 }
@@ -147,17 +152,21 @@ pub fn Registry.reload(edit self, sightings: [Sighting]) -> Fit fails Problem | 
 // Unlike another reload, it doesn't leave the spots noted in this load tied to the worse fit.
 // If there are such spots, it's refused when the grid seems to have moved, unless `unmoved` says
 // that it hasn't.
-pub fn Registry.refit(edit self, sightings: [Sighting], unmoved: Bool = false) -> Fit
-    fails Problem | Refusal {
+pub fn Registry.refit(
+  edit self,
+  sightings: [Sighting],
+  unmoved: Bool = false,
+  any_miss: Bool = false,
+) -> Fit fails Problem | Refusal {
   claim unmoved or keeps_spots_anchored(old self, self)
   claim succeeds
     == (@reloads.size > 0
-      and can_fit(@marks, sightings)
+      and (old self).accepts(sightings, any_miss)
       and (unmoved or (old self).shows_no_move(sightings)))
 
   claim if @reloads.size == 0 {
     fails Problem.never_reloaded
-  } else if (old self).fit(sightings) fails reason {
+  } else if (old self).fit(sightings, any_miss) fails reason {
     fails reason
   } else if fails {
     fails Problem.seems_moved
@@ -170,10 +179,10 @@ pub fn Registry.refit(edit self, sightings: [Sighting], unmoved: Bool = false) -
       and @reports_every_miss(sightings, result)
   }
 
-  claim if succeeds { result == (old self).fit(sightings) }
+  claim if succeeds { result == (old self).fit(sightings, any_miss) }
 
   if @reloads.is_empty() { fail Problem.never_reloaded }
-  fit = @fit(sightings)
+  fit = @fit(sightings, any_miss)
   has_spots = @marks.any((_, mark) => mark.kind == :spot and mark.load == @load())
   if has_spots and not unmoved and not two_agree(@reloads[@reloads.size - 1], sightings) {
     fail Problem.seems_moved
@@ -203,9 +212,11 @@ fn two_agree(was: [Sighting], now: [Sighting]) -> Bool {
   agreeing.size >= 2
 }
 
-// Fits the sightings to the landmarks' original positions, and stores nothing.
-pub fn Registry.fit(self, sightings: [Sighting]) -> Fit fails Problem | Refusal {
-  claim succeeds == can_fit(@marks, sightings)
+// Fits the sightings to the landmarks' original positions, and stores nothing. The fit has to meet
+// the tolerance, if there is one, unless `any_miss` says to ignore it.
+pub fn Registry.fit(self, sightings: [Sighting], any_miss: Bool = false) -> Fit
+    fails Problem | Refusal {
+  claim succeeds == @accepts(sightings, any_miss)
   claim if succeeds { @reports_every_miss(sightings, result) }
   claim if succeeds { result.transform == fitting.fit(pair_up(@marks, sightings)) }
   claim if succeeds {
@@ -216,10 +227,18 @@ pub fn Registry.fit(self, sightings: [Sighting]) -> Fit fails Problem | Refusal 
   // A refusal is passed on with its reason.
   claim if pair_up(@marks, sightings) fails problem { fails Problem(given) and given == problem }
   claim if pair_up(@marks, sightings) returns pairs and fitting.fit(pairs) fails refusal {
-    fails Refusal(given) and given == refusal
+    if @tolerance is not none and not any_miss and sightings.size < 4 {
+      fails Problem.too_few_to_check(sightings.size)
+    } else {
+      fails Refusal(given) and given == refusal
+    }
   }
 
-  fit_landmarks(@marks, sightings)
+  if @tolerance is some(tolerance) and not any_miss {
+    fit_within(@marks, sightings, tolerance)
+  } else {
+    fit_landmarks(@marks, sightings)
+  }
 }
 
 fn fit_landmarks(marks: Map<Label, Mark>, sightings: [Sighting]) -> Fit fails Problem | Refusal {

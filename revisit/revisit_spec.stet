@@ -11,8 +11,33 @@ spec fn has_a_load(mark: Mark, reload_count: Int) -> Bool {
   1 <= mark.load <= reload_count + 1 and (mark.kind == :spot or mark.load == 1)
 }
 
-// Whether these sightings should be accepted. The last condition only rules out a fit that would
-// put a landmark millions of kilometers away.
+// Whether these sightings should be accepted as a new fit.
+pub spec fn Registry.accepts(self, sightings: [Sighting], any_miss: Bool) -> Bool {
+  if @tolerance is some(tolerance) and not any_miss {
+    meets_tolerance(@marks, sightings, tolerance)
+  } else {
+    can_fit(@marks, sightings)
+  }
+}
+
+// Whether there are four or more, and they have a fit that misses none by more than the tolerance.
+pub spec fn meets_tolerance(
+  marks: Map<Label, Mark>,
+  sightings: [Sighting],
+  tolerance: Tolerance,
+) -> Bool {
+  sightings.size >= 4 and can_fit(marks, sightings) and every pair in pairs_of(marks, sightings) {
+    comes_within(fit_of(marks, sightings), pair, tolerance)
+  }
+}
+
+spec fn comes_within(map: Affine, pair: Pair, tolerance: Tolerance) -> Bool {
+  map.image(pair.original) is some(predicted)
+    and pair.seen.squared_distance(predicted) <= tolerance.units * tolerance.units
+}
+
+// Whether these sightings have a fit, whatever it misses by. The last condition only rules out one
+// that would put a landmark millions of kilometers away.
 pub spec fn can_fit(marks: Map<Label, Mark>, sightings: [Sighting]) -> Bool {
   pairs = pairs_of(marks, sightings)
   are_distinct_landmarks(marks, sightings)

@@ -26,8 +26,12 @@ type Command =
   | list                       // print every mark as it was noted
 
 data Note { name: Label, square: Label, x: Microns, y: Microns }
-data Found { landmarks: List<SightingOperand> }
 data Limit { operand: ToleranceOperand? }
+
+data Found {
+  landmarks: List<SightingOperand>,
+  any_miss: Bool,  // ignore the tolerance for this fit
+}
 
 data Override {
   unmoved: Bool,  // the grid hasn't moved, though the positions suggest that it has
@@ -96,14 +100,14 @@ fn run(file: Path, command: Command) -> Text {
     :landmark(note) => add(file, :landmark, note)
     :spot(note) => add(file, :spot, note)
     :reload(found) => change_registry(file, (edit registry) => {
-      fit = registry.reload(found.sightings()) catch reason {
+      fit = registry.reload(found.sightings(), found.any_miss) catch reason {
         fail RefusedReload { reason: "{reason}", load: registry.load() }
       }
 
       report.fit(fit, registry.load())
     })
     :refit(found, override) => change_registry(file, (edit registry) => {
-      fit = registry.refit(found.sightings(), override.unmoved)
+      fit = registry.refit(found.sightings(), override.unmoved, found.any_miss)
       report.fit(fit, registry.load())
     })
     :tolerance(limit) => match limit.operand {

@@ -37,6 +37,25 @@ fn with_late_spot(scene: fn()) {
   )
 }
 
+// The same, with six landmarks and a tolerance of 5.
+fn with_tolerance(scene: fn()) {
+  with_commands(
+    [
+      "landmark tear A1 0 0",
+      "landmark dust A9 800 0",
+      "landmark crack J1 0 800",
+      "landmark fold J9 800 800",
+      "landmark pit E5 400 400",
+      "landmark hole M4 300 1100",
+      "spot cell D3 250 310",
+      "reload tear=100,50 dust=900,50 crack=100,850 fold=900,850 hole=400,1150",
+      "spot virus G7 700 600",
+      "tolerance 5",
+    ],
+    scene,
+  )
+}
+
 // Runs a scene on a machine where these commands have been run on a new `grid`.
 fn with_commands(commands: [Str], scene: fn()) {
   scenarios.run(main, autostart: false, files: [("grid", Registry.new().to_json())], () => {
@@ -362,6 +381,65 @@ test "a tolerance neither alters nor rejects a stored fit" with scenarios {
     located = run_command("grid locate")
     expect run_command("grid tolerance 0.5").exit_code == 0
     expect run_command("grid locate") == located
+  })
+}
+
+// For a reload or a refit in the second load.
+fn expect_refusal(command: Str, sightings: Str, reason: Str) {
+  reminder = if command.starts_with("reload") { "\n{still_in(2)}" } else { "" }
+  expect_failure("grid {command} {sightings}", 1, "refused: {reason}{reminder}")
+}
+
+test "a refusal under a tolerance gives the first reason that applies" with scenarios {
+  command = each("reload", "refit", "refit --unmoved")
+  (sightings, reason) = each(
+    ("tear=0,0 cell=1,2", "no landmark is named cell"),
+    ("tear=0,0 tear=0,0", "the landmark tear is given twice"),
+    ("", "too few landmarks: a tolerance needs 4, and this has 0"),
+    ("tear=0,0 dust=800,0 crack=0,800", "too few landmarks: a tolerance needs 4, and this has 3"),
+    ("tear=0,0 dust=-800,0 crack=0,800", "too few landmarks: a tolerance needs 4, and this has 3"),
+    (
+      "tear=0,0 dust=-800,0 crack=0,800 fold=-800,800",
+      "the landmarks imply a mirror image: did the grid go in upside down?",
+    ),
+    ("tear=5.001,0 dust=794.999,0 crack=-5.001,800 fold=805.001,800", "the misses are over 5.000"),
+    // These misses would be printed as 5.000.
+    ("tear=5,0.001 dust=795,-0.001 crack=-5,799.999 fold=805,800.001", "the misses are over 5.000"),
+  )
+
+  with_tolerance(() => expect_refusal(command, sightings, reason))
+}
+
+test "a miss of exactly the tolerance is within it" with scenarios {
+  with_tolerance(() => {
+    expect run_command("grid reload tear=3,4 dust=797,-4 crack=-3,796 fold=803,804") == printed([
+      "load 3: rotated 0.00 degrees, scaled by 1.0000 to 1.0000",
+      "landmark   miss",
+      "tear      5.000",
+      "dust      5.000",
+      "crack     5.000",
+      "fold      5.000",
+    ])
+  })
+}
+
+test "--any-miss makes one fit as if there were no tolerance" with scenarios {
+  command = each("reload", "refit", "refit --unmoved")
+  sightings = each(
+    "tear=5.001,0 dust=794.999,0 crack=-5.001,800 fold=805.001,800",
+    "tear=100,50 dust=900,50 crack=100,850 fold=985,850 pit=500,450 hole=400,1150",
+    "tear=100,50 dust=900,50 crack=100,850",
+    "tear=100,50 dust=900,50",
+    "tear=0,0 dust=-800,0 crack=0,800",
+  )
+
+  with_tolerance(() => {
+    write_file("plain", read_file("grid") else panic("the grid was just made"))
+    expect run_command("plain tolerance off").exit_code == 0
+    expect run_command("grid {command} --any-miss {sightings}")
+      == run_command("plain {command} {sightings}")
+    expect run_command("plain tolerance 5").exit_code == 0
+    expect read_file("grid") == read_file("plain")
   })
 }
 
