@@ -32,8 +32,9 @@ pub data Miss { name: Label, seen: Point, predicted: Point }
 // How far the fit misses the landmark, in micrometers.
 pub fn Miss.distance(self) -> F64 { @seen.distance_to(@predicted) }
 
-// An accepted fit, from the first load to the current one.
-pub data Fit { transform: Transform, misses: List<Miss> }
+// An accepted fit, from the first load to the current one. A landmark that was left out still has
+// its miss, though the transform doesn't rest on it and its sighting isn't stored.
+pub data Fit { transform: Transform, misses: List<Miss>, left_out: Label? = none }
 
 pub type Problem =
   | name_taken(Text)
@@ -45,7 +46,9 @@ pub type Problem =
   | sighted_twice(Text)
   | out_of_range(Text)
   | too_few_to_check(Int)
-  | misses_over(Tolerance)
+  | needs_a_fifth(Tolerance)
+  | no_suspect(Tolerance)
+  | several_suspects(List<Label>)
 
 pub Problem is Shown {
   fn text(self) -> Text {
@@ -59,7 +62,10 @@ pub Problem is Shown {
       :sighted_twice(name) => "the landmark {name} is given twice"
       :out_of_range(name) => "the predicted position of {name} is too large to represent"
       :too_few_to_check(count) => "too few landmarks: a tolerance needs 4, and this has {count}"
-      :misses_over(tolerance) => "the misses are over {tolerance}"
+      :needs_a_fifth(tolerance) =>
+        "the misses are over {tolerance}, and it takes a fifth landmark to tell which is wrong"
+      :no_suspect(tolerance) => "the misses are over {tolerance}, and no one landmark explains it"
+      :several_suspects(names) => "can't tell which landmark is wrong: {names.join(", ")}"
     }
   }
 }
@@ -138,20 +144,21 @@ pub fn Registry.reload(edit self, sightings: [Sighting], any_miss: Bool = false)
   claim identical(@marks, old @marks)
   claim if fails { identical(self, old self) }
   claim if succeeds {
-    @reloads == old @reloads + [sightings] and @reports_every_miss(sightings, result)
+    @reloads == old @reloads + [without(sightings, result.left_out)]
+      and @reports_every_miss(sightings, result)
   }
 
   claim if succeeds { result == (old self).fit(sightings, any_miss) }
 
   fit = @fit(sightings, any_miss)
-  @reloads.push(sightings)
+  @reloads.push(leave_out(sightings, fit.left_out))
   fit
 }
 
 // Replaces the current load's sightings, to correct or add to them while the grid stays in place.
 // Unlike another reload, it doesn't leave the spots noted in this load tied to the worse fit.
 // If there are such spots, it's refused when the grid seems to have moved, unless `unmoved` says
-// that it hasn't.
+// that it hasn't. A landmark that's left out of the fit doesn't count in that check.
 pub fn Registry.refit(
   edit self,
   sightings: [Sighting],
@@ -161,8 +168,8 @@ pub fn Registry.refit(
   claim unmoved or keeps_spots_anchored(old self, self)
   claim succeeds
     == (@reloads.size > 0
-      and (old self).accepts(sightings, any_miss)
-      and (unmoved or (old self).shows_no_move(sightings)))
+      and (old self).fit(sightings, any_miss) returns accepted
+      and (unmoved or (old self).shows_no_move(without(sightings, accepted.left_out))))
 
   claim if @reloads.size == 0 {
     fails Problem.never_reloaded
@@ -175,7 +182,7 @@ pub fn Registry.refit(
   claim identical(@marks, old @marks)
   claim if fails { identical(self, old self) }
   claim if succeeds {
-    @reloads == (old @reloads).with_item_at(@reloads.size - 1, sightings)
+    @reloads == (old @reloads).with_item_at(@reloads.size - 1, without(sightings, result.left_out))
       and @reports_every_miss(sightings, result)
   }
 
@@ -183,12 +190,13 @@ pub fn Registry.refit(
 
   if @reloads.is_empty() { fail Problem.never_reloaded }
   fit = @fit(sightings, any_miss)
+  kept = leave_out(sightings, fit.left_out)
   has_spots = @marks.any((_, mark) => mark.kind == :spot and mark.load == @load())
-  if has_spots and not unmoved and not two_agree(@reloads[@reloads.size - 1], sightings) {
+  if has_spots and not unmoved and not two_agree(@reloads[@reloads.size - 1], kept) {
     fail Problem.seems_moved
   }
 
-  @reloads[@reloads.size - 1] = sightings
+  @reloads[@reloads.size - 1] = kept
   fit
 }
 
@@ -213,25 +221,28 @@ fn two_agree(was: [Sighting], now: [Sighting]) -> Bool {
 }
 
 // Fits the sightings to the landmarks' original positions, and stores nothing. The fit has to meet
-// the tolerance, if there is one, unless `any_miss` says to ignore it.
+// the tolerance, if there is one, unless `any_miss` says to ignore it. If it doesn't, and just one
+// landmark explains why, that one is left out.
 pub fn Registry.fit(self, sightings: [Sighting], any_miss: Bool = false) -> Fit
     fails Problem | Refusal {
   claim succeeds == @accepts(sightings, any_miss)
   claim if succeeds { @reports_every_miss(sightings, result) }
-  claim if succeeds { result.transform == fitting.fit(pair_up(@marks, sightings)) }
   claim if succeeds {
-    result.transform.exact() == fit_of(@marks, sightings)
-      and is_least_squares(result.transform, pairs_of(@marks, sightings))
+    result.transform == fitting.fit(pair_up(@marks, without(sightings, result.left_out)))
   }
 
-  // A refusal is passed on with its reason.
+  claim if succeeds {
+    result.transform.exact() == fit_of(@marks, without(sightings, result.left_out))
+      and is_least_squares(result.transform, pairs_of(@marks, without(sightings, result.left_out)))
+  }
+
+  // A refusal is passed on with its reason, unless the tolerance has a better answer.
   claim if pair_up(@marks, sightings) fails problem { fails Problem(given) and given == problem }
   claim if pair_up(@marks, sightings) returns pairs and fitting.fit(pairs) fails refusal {
-    if @tolerance is not none and not any_miss and sightings.size < 4 {
-      fails Problem.too_few_to_check(sightings.size)
-    } else {
-      fails Refusal(given) and given == refusal
-    }
+    (fails Refusal(given) and given == refusal)
+      or (@tolerance is some(tolerance)
+        and not any_miss
+        and (sightings.size < 4 or suspects_of(@marks, sightings, tolerance).size > 0))
   }
 
   if @tolerance is some(tolerance) and not any_miss {
@@ -244,15 +255,25 @@ pub fn Registry.fit(self, sightings: [Sighting], any_miss: Bool = false) -> Fit
 fn fit_landmarks(marks: Map<Label, Mark>, sightings: [Sighting]) -> Fit fails Problem | Refusal {
   claim succeeds == can_fit(marks, sightings)
 
-  pairs = pair_up(marks, sightings)
-  transform = fitting.fit(pairs)
+  transform = fitting.fit(pair_up(marks, sightings))
+  Fit { transform, misses: measure_misses(marks, sightings, transform) }
+}
+
+fn measure_misses(
+  marks: Map<Label, Mark>,
+  sightings: [Sighting],
+  transform: Transform,
+) -> List<Miss> fails Problem {
+  proved require are_distinct_landmarks(marks, sightings)
+
   var misses = List<Miss>()
-  for at, sighting in sightings {
-    predicted = transform.apply(pairs[at].original) else fail Problem.out_of_range(sighting.name)
+  for sighting in sightings {
+    original = marks[sighting.name].position
+    predicted = transform.apply(original) else fail Problem.out_of_range(sighting.name)
     misses.push(Miss { name: sighting.name, seen: sighting.position, predicted })
   }
 
-  Fit { transform, misses }
+  misses
 }
 
 // Predicts where a spot or a landmark is in the current load.

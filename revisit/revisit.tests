@@ -206,6 +206,61 @@ test "a refit in place of a reload never leaves a spot more than 5 micrometers o
   expect grid.locate("late").distance_to(really_at) <= 5.0
 }
 
+// A grid with a tolerance of 5, and its landmarks, "0" and up, sighted just where they were noted.
+fn tolerant(places: [Point]) -> (Registry, List<Sighting>) {
+  var grid = Registry.new(), sightings = List<Sighting>()
+  for at, position in places {
+    grid.add(:landmark, "{at}", "A1", position)
+    sightings.push(Sighting { name: "{at}", position })
+  }
+
+  grid.set_tolerance(5)
+  (grid, sightings)
+}
+
+fn corners() -> List<Point> { [point(0, 0), point(800, 0), point(0, 800), point(800, 800)] }
+
+test "a wrong landmark is named, and what's stored is as if it weren't given" (pose: Pose) {
+  (start, unmoved) = tolerant(corners() + [point(400, 400), point(300, 1100)])
+  var sightings =
+    unmoved.map(was => Sighting { ..was, position: pose.stage_position(was.position) })
+  wrong = each(0..6)
+  error: Microns = each(85, -10_000)
+  sightings[wrong].position.x += error
+
+  var grid = copy start, expected = copy start
+  fit = grid.reload(sightings)
+  expect fit.left_out == sightings[wrong].name
+  expect fit.misses[wrong].seen.x - fit.misses[wrong].predicted.x == error
+  expect expected.reload(sightings[..wrong] + sightings[wrong + 1..]).left_out is none
+  expect grid == expected
+  expect grid.refit(sightings) == fit
+  expect grid == expected
+}
+
+test "several suspects are named, though a refit with no reload is refused first" {
+  (start, good) = tolerant(corners() + [point(400, 400)])
+  var grid = copy start, sightings = good
+  sightings[3].position.x += 85
+  expect grid.reload(sightings) fails Problem.several_suspects(["0", "3"])
+  expect grid.refit(sightings[..each(3, 5)]) fails Problem.never_reloaded
+  expect grid == start
+}
+
+test "nothing is left out of a fit that meets the tolerance, even if the others barely check it" {
+  (grid, good) = tolerant(corners() + [point(9000, 9000)])
+  var sightings = good
+  sightings[4].position.x += 85
+  expect grid.fit(sightings).left_out is none
+}
+
+test "a sole suspect is refused if its miss can't be reported" {
+  (grid, _) = tolerant(corners() + [point(Microns.units(Int.max_value()), 0)])
+  seen = corners().map(at => point(at.x + 1, at.y)) + [point(400, 400)]
+  sightings = List.filled_by(5, at => Sighting { name: "{at}", position: seen[at] })
+  expect grid.fit(sightings) fails Problem.out_of_range("4")
+}
+
 test "a registry reads back as it was saved" (
   name: Label,
   square: Label,

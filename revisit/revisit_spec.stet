@@ -14,7 +14,7 @@ spec fn has_a_load(mark: Mark, reload_count: Int) -> Bool {
 // Whether these sightings should be accepted as a new fit.
 pub spec fn Registry.accepts(self, sightings: [Sighting], any_miss: Bool) -> Bool {
   if @tolerance is some(tolerance) and not any_miss {
-    meets_tolerance(@marks, sightings, tolerance)
+    meets_tolerance(@marks, sightings, tolerance) or can_leave_one_out(@marks, sightings, tolerance)
   } else {
     can_fit(@marks, sightings)
   }
@@ -28,6 +28,57 @@ pub spec fn meets_tolerance(
 ) -> Bool {
   sightings.size >= 4 and can_fit(marks, sightings) and every pair in pairs_of(marks, sightings) {
     comes_within(fit_of(marks, sightings), pair, tolerance)
+  }
+}
+
+// Whether there's just one suspect, and the fit to the others gives every landmark a position.
+spec fn can_leave_one_out(
+  marks: Map<Label, Mark>,
+  sightings: [Sighting],
+  tolerance: Tolerance,
+) -> Bool {
+  suspects = suspects_of(marks, sightings, tolerance)
+  are_distinct_landmarks(marks, sightings)
+    and suspects.size == 1
+    and every pair in pairs_of(marks, sightings) {
+      fit_of(marks, without(sightings, suspects[0])).image(pair.original) is not none
+    }
+}
+
+// The names of the suspects, in the order given.
+pub spec fn suspects_of(
+  marks: Map<Label, Mark>,
+  sightings: [Sighting],
+  tolerance: Tolerance,
+) -> [Label] {
+  sightings
+    .filter(sighting => is_suspect(marks, sightings, sighting, tolerance))
+    .map(sighting => sighting.name)
+}
+
+// Whether the others meet the tolerance, and their fit misses this one by more.
+spec fn is_suspect(
+  marks: Map<Label, Mark>,
+  sightings: [Sighting],
+  sighting: Sighting,
+  tolerance: Tolerance,
+) -> Bool {
+  others = without(sightings, sighting.name)
+  meets_tolerance(marks, others, tolerance)
+    and marks.get(sighting.name) is some(mark)
+    and not comes_within(
+      fit_of(marks, others),
+      Pair { original: mark.position, seen: sighting.position },
+      tolerance,
+    )
+}
+
+// The sightings of every landmark but this one, if there is one.
+pub spec fn without(sightings: [Sighting], name: Label?) -> [Sighting] {
+  if name is some(unwanted) {
+    sightings.filter(sighting => sighting.name != unwanted)
+  } else {
+    sightings
   }
 }
 

@@ -1,4 +1,4 @@
-// Fits landmarks under a tolerance.
+// Fits landmarks under a tolerance, and leaves out the one that's wrong.
 part of revisit
 
 // Three landmarks always fit exactly, so it takes a fourth for the misses to mean anything.
@@ -8,10 +8,56 @@ fn fit_within(marks: Map<Label, Mark>, sightings: [Sighting], tolerance: Toleran
     fails Problem | Refusal {
   pairs = pair_up(marks, sightings)
   if pairs.size < fewest_to_check { fail Problem.too_few_to_check(pairs.size) }
-  fit = fit_landmarks(marks, sightings)
-  if not fit.misses.all(miss => miss.seen.is_within(tolerance, miss.predicted)) {
-    fail Problem.misses_over(tolerance)
+  if close_fit(marks, sightings, tolerance) is some(fit) { return fit }
+
+  suspects = find_suspects(marks, sightings, tolerance)
+  if suspects.size > 1 { fail Problem.several_suspects(suspects) }
+  if suspects.first() is some(suspect) {
+    transform = accepted_transform(marks, leave_out(sightings, suspect))
+    return Fit { transform, misses: measure_misses(marks, sightings, transform), left_out: suspect }
   }
 
-  fit
+  // A reason to refuse the whole set comes before its misses.
+  _ = fit_landmarks(marks, sightings)
+  if pairs.size == fewest_to_check { fail Problem.needs_a_fifth(tolerance) }
+  fail Problem.no_suspect(tolerance)
+}
+
+// Returns the fit to all of these, if they're enough to check it and it meets the tolerance.
+fn close_fit(marks: Map<Label, Mark>, sightings: [Sighting], tolerance: Tolerance) -> Fit? {
+  if sightings.size < fewest_to_check { return none }
+  fit = fit_landmarks(marks, sightings) catch _ { return none }
+  if fit.misses.all(miss => miss.seen.is_within(tolerance, miss.predicted)) { fit } else { none }
+}
+
+// Every landmark is tried, since the largest miss often belongs to a good one.
+fn find_suspects(
+  marks: Map<Label, Mark>,
+  sightings: [Sighting],
+  tolerance: Tolerance,
+) -> List<Label> {
+  proved require are_distinct_landmarks(marks, sightings)
+
+  sightings
+    .filter(sighting => others_contradict(marks, sightings, sighting, tolerance))
+    .map(sighting => sighting.name)
+}
+
+// Whether the other landmarks have a close fit, which misses this one by more than the tolerance.
+fn others_contradict(
+  marks: Map<Label, Mark>,
+  sightings: [Sighting],
+  sighting: Sighting,
+  tolerance: Tolerance,
+) -> Bool {
+  proved require marks.has(sighting.name)
+
+  fit = close_fit(marks, leave_out(sightings, sighting.name), tolerance) else return false
+  predicted = fit.transform.apply(marks[sighting.name].position) else return true
+  not sighting.position.is_within(tolerance, predicted)
+}
+
+fn leave_out(sightings: [Sighting], name: Label?) -> List<Sighting> {
+  unwanted = name else return sightings
+  sightings.filter(sighting => sighting.name != unwanted)
 }

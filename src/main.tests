@@ -390,6 +390,9 @@ fn expect_refusal(command: Str, sightings: Str, reason: Str) {
   expect_failure("grid {command} {sightings}", 1, "refused: {reason}{reminder}")
 }
 
+const needs_a_fifth =
+  "the misses are over 5.000, and it takes a fifth landmark to tell which is wrong"
+
 test "a refusal under a tolerance gives the first reason that applies" with scenarios {
   command = each("reload", "refit", "refit --unmoved")
   (sightings, reason) = each(
@@ -402,9 +405,25 @@ test "a refusal under a tolerance gives the first reason that applies" with scen
       "tear=0,0 dust=-800,0 crack=0,800 fold=-800,800",
       "the landmarks imply a mirror image: did the grid go in upside down?",
     ),
-    ("tear=5.001,0 dust=794.999,0 crack=-5.001,800 fold=805.001,800", "the misses are over 5.000"),
+    ("tear=5.001,0 dust=794.999,0 crack=-5.001,800 fold=805.001,800", needs_a_fifth),
     // These misses would be printed as 5.000.
-    ("tear=5,0.001 dust=795,-0.001 crack=-5,799.999 fold=805,800.001", "the misses are over 5.000"),
+    ("tear=5,0.001 dust=795,-0.001 crack=-5,799.999 fold=805,800.001", needs_a_fifth),
+    (
+      "tear=40,-15 dust=40,785 crack=-760,-15 fold=-675,785 pit=-360,385",
+      "can't tell which landmark is wrong: tear, fold",
+    ),
+    (
+      "pit=-360,385 fold=-675,785 crack=-760,-15 dust=40,785 tear=40,-15",
+      "can't tell which landmark is wrong: fold, tear",
+    ),
+    (
+      "tear=0,0 dust=-800,0 crack=0,800 fold=-800,800 hole=-300,1100",
+      "the landmarks imply a mirror image: did the grid go in upside down?",
+    ),
+    (
+      "tear=0,85 dust=800,0 crack=0,800 fold=885,800 pit=400,400 hole=300,1100",
+      "the misses are over 5.000, and no one landmark explains it",
+    ),
   )
 
   with_tolerance(() => expect_refusal(command, sightings, reason))
@@ -421,6 +440,71 @@ test "a miss of exactly the tolerance is within it" with scenarios {
       "fold      5.000",
     ])
   })
+}
+
+const fold_is_wrong =
+  "tear=40,-15 dust=40,785 crack=-760,-15 fold=-675,785 pit=-360,385 hole=-1060,285"
+
+test "a landmark that's one square off is left out, and is still a landmark" with scenarios {
+  with_tolerance(() => {
+    expect run_command("grid reload {fold_is_wrong}") == printed([
+      "load 3: rotated 90.00 degrees, scaled by 1.0000 to 1.0000",
+      "landmark    miss",
+      "tear       0.000",
+      "dust       0.000",
+      "crack      0.000",
+      "fold      85.000",
+      "pit        0.000",
+      "hole       0.000",
+      "Left out of the fit: fold",
+    ])
+    expect run_command("grid locate cell virus fold") == printed([
+      "name   kind      square         x        y",
+      "cell   spot      D3      -270.000  235.000",
+      "virus  spot      G7      -510.000  585.000",
+      "fold   landmark  J9      -760.000  785.000",
+    ])
+    expect run_command("grid reload tear=0,0 dust=800,0 crack=0,800 fold=800,800").exit_code == 0
+  })
+}
+
+test "a landmark that mirrors the whole set is left out" with scenarios {
+  sightings = "hole=300,-11000 tear=5,0 dust=795,0 crack=-5,800 fold=805,800"
+  with_tolerance(() => {
+    expect run_command("grid reload --any-miss {sightings}").stderr.contains("mirror image")
+    expect run_command("grid reload {sightings}") == printed([
+      "load 3: rotated 0.00 degrees, scaled by 1.0000 to 1.0000",
+      "landmark       miss",
+      "hole      12100.000",
+      "tear          5.000",
+      "dust          5.000",
+      "crack         5.000",
+      "fold          5.000",
+      "Left out of the fit: hole",
+    ])
+  })
+}
+
+test "a landmark that's left out doesn't show that the grid stayed" with scenarios {
+  sightings = "tear=100,50 dust=100,850 crack=-700,50 fold=-700,850 hole=400,1150"
+  with_tolerance(() => {
+    expect_failure("grid refit {sightings}", 1, seems_moved)
+    expect run_command("grid refit --unmoved {sightings}").stdout
+      .ends_with("\nLeft out of the fit: hole\n")
+  })
+}
+
+test "a name that's left out can't add a line to the report" {
+  var grid = Registry.new(), sightings = List<Sighting>()
+  for (name, x, y) in [("a\nb", 4, 5), ("c", 0, 0), ("d", 9, 0), ("e", 0, 9), ("f", 9, 9)] {
+    position = Point { x: Microns(x), y: Microns(y) }
+    grid.add(:landmark, name, "A1", position)
+    sightings.push(Sighting { name, position })
+  }
+
+  grid.set_tolerance(0.001)
+  sightings[0].position.x += 1
+  expect report.fit(grid.reload(sightings), 2).ends_with("\nLeft out of the fit: a\u{fffd}b\n")
 }
 
 test "--any-miss makes one fit as if there were no tolerance" with scenarios {
@@ -489,6 +573,10 @@ test "whatever fails, the registry is the old one or the new one" (writer: Write
 
 test "a refused reload takes turns with another command" (other: Writer) with scenarios {
   with_grid(() => check_concurrent("grid reload a=0,0 b=100,0 e=0,100", other.arguments))
+}
+
+test "a reload uses the tolerance that holds in its turn" with scenarios {
+  with_tolerance(() => check_concurrent("grid reload {fold_is_wrong}", "grid tolerance off"))
 }
 
 const refit = "grid refit a=7,0 b=107,0 d=7,100"

@@ -1,4 +1,5 @@
 // What the command prints.
+import printf
 import revisit { Fit, Registry }
 import unicode
 
@@ -39,6 +40,10 @@ pub fn fit(accepted: Fit, load: Int) -> Text {
   text += unicode.format_table(rows, [:left, :right])
   if accepted.misses.size == 3 {
     text += "Three landmarks always fit exactly, so it takes a fourth to show an error.\n"
+  }
+
+  if accepted.left_out is some(name) {
+    text += "Left out of the fit: {printf.replace_control_chars(name)}\n"
   }
 
   text
