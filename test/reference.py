@@ -1,11 +1,12 @@
 #!/usr/bin/env python3
 """Compares the built program with a plain least-squares solver, on noisy reloads of small grids
-and of one that's far larger than any real one."""
+and of one that's far larger than any real one, and on mistaken ones under a tolerance."""
 import json
 import math
 import os
 import random
 import subprocess
+import time
 from fractions import Fraction
 from statistics import covariance
 
@@ -99,8 +100,7 @@ def refit(names, seen):
     return again
 
 
-def check(landmark_count, spot_count):
-    landmarks, spots = scatter("l", landmark_count), scatter("s", spot_count)
+def write_grid(landmarks, spots):
     marks = {
         name: {"kind": kind, "square": "A1", "position": {"x": x / 1000, "y": y / 1000}, "load": 1}
         for kind, group in [("landmark", landmarks), ("spot", spots)]
@@ -109,6 +109,10 @@ def check(landmark_count, spot_count):
     with open("grid.json", "w") as file:
         json.dump({"marks": marks, "reloads": []}, file)
 
+
+def check(landmark_count, spot_count):
+    landmarks, spots = scatter("l", landmark_count), scatter("s", spot_count)
+    write_grid(landmarks, spots)
     for load in range(2, 5):
         seen = reload(landmarks.values())
         fit = [solve(landmarks.values(), targets) for targets in zip(*seen)]
@@ -142,6 +146,92 @@ def check(landmark_count, spot_count):
         spots[name] = undo(fit, (x, y))
 
 
+def plain_fit(landmarks, seen, kept):
+    """Returns the reason to refuse a fit to those kept, or else every landmark's squared miss."""
+    originals, targets = [landmarks[name] for name in kept], [seen[name] for name in kept]
+    for positions, which in [(originals, "original"), (targets, "new")]:
+        if is_too_straight(positions):
+            return f"the landmarks' {which} positions lie on or near one line", None
+
+    fit = [solve(originals, column) for column in zip(*targets)]
+    (a, b, _), (c, d, _) = fit
+    if is_too_straight([(a, c), (b, d), (-a, -c), (-b, -d)]):
+        return "the fit would flatten the grid on or near one line: are two landmarks swapped?", None
+    if a * d < b * c:
+        return "the landmarks imply a mirror image: did the grid go in upside down?", None
+    return None, {
+        name: sum((round(p * x + q * y + r) - at) ** 2 for (p, q, r), at in zip(fit, seen[name]))
+        for name, (x, y) in landmarks.items()
+    }
+
+
+def tolerant_fit(landmarks, seen, tolerance):
+    """Returns the reason to refuse, or else the squared misses and a list of those left out."""
+    if len(seen) < 4:
+        return f"too few landmarks: a tolerance needs 4, and this has {len(seen)}", None, None
+    reason, misses = plain_fit(landmarks, seen, seen)
+    if not reason and max(misses.values()) <= tolerance ** 2:
+        return None, misses, []
+
+    suspects = {}
+    for name in seen if len(seen) >= 5 else []:
+        _, misses = plain_fit(landmarks, seen, [other for other in seen if other != name])
+        if misses and [other for other in seen if misses[other] > tolerance ** 2] == [name]:
+            suspects[name] = misses
+
+    if len(suspects) == 1:
+        return None, *suspects.values(), list(suspects)
+    if suspects:
+        return f"can't tell which landmark is wrong: {', '.join(suspects)}", None, None
+    why = "no one landmark explains it"
+    if len(seen) == 4:
+        why = "it takes a fifth landmark to tell which is wrong"
+    return reason or f"the misses are over {tolerance / 1000:.3f}, and {why}", None, None
+
+
+def check_tolerance(landmark_count, tolerance, errors):
+    """Adds each error to a different sighting. Returns how the reload ended, and its seconds."""
+    landmarks = scatter("l", landmark_count)
+    seen = {name: list(at) for name, at in zip(landmarks, reload(landmarks.values()))}
+    for name, error in zip(random.sample(list(seen), len(errors)), errors):
+        seen[name][random.randrange(2)] += error
+
+    write_grid(landmarks, {})
+    run("tolerance", str(tolerance / 1000))
+    reason, misses, left_out = tolerant_fit(landmarks, seen, tolerance)
+    reminder = "still in load 1: note nothing until a reload is accepted"
+    refusal = reason and [f"refused: {reason}", reminder]
+    started = time.monotonic()
+    report = run("reload", *operands_for(seen, seen.values()), refusal=refusal)
+    seconds = time.monotonic() - started
+    with open("grid.json") as file:
+        reloads = json.load(file)["reloads"]
+    if reason:
+        assert reloads == []
+        return reason, seconds
+
+    rows = [[name, f"{math.sqrt(miss) / 1000:.3f}"] for name, miss in misses.items()]
+    assert report[2:] == rows + [f"Left out of the fit: {name}".split() for name in left_out]
+    assert reloads == [[
+        {"name": name, "position": {"x": x / 1000, "y": y / 1000}}
+        for name, (x, y) in seen.items() if name not in left_out
+    ]]
+    return "left out" if left_out else "all kept", seconds
+
+
 for count in [*range(3, 13)] + [3] * 30:
     check(count, 20)
 check(2000, 50_000)
+
+outcomes = [
+    check_tolerance(count, tolerance, errors)[0]
+    for count in [3, 4, 5, 5, 6, 9] * 8
+    for tolerance in [1000, 5000]
+    for errors in [[], [8000], [85_000], [85_000, -85_000], [9_000_000], [90_000_000]]
+]
+for kind in ["all kept", "left out", "too few", "can't tell", "fifth", "no one", "mirror", "flatten",
+             "new positions"]:
+    assert any(kind in outcome for outcome in outcomes), kind
+
+outcome, seconds = check_tolerance(200, 5000, [85_000])
+assert outcome == "left out" and seconds < 1, (outcome, seconds)
