@@ -254,6 +254,11 @@ pub fn Registry.fit(self, sightings: [Sighting], any_miss: Bool = false) -> Fit
 
 fn fit_landmarks(marks: Map<Label, Mark>, sightings: [Sighting]) -> Fit fails Problem | Refusal {
   claim succeeds == can_fit(marks, sightings)
+  claim if succeeds {
+    result.transform == fitting.fit(pair_up(marks, sightings))
+      and result.misses == measure_misses(marks, sightings, result.transform)
+      and result.left_out is none
+  }
 
   transform = fitting.fit(pair_up(marks, sightings))
   Fit { transform, misses: measure_misses(marks, sightings, transform) }
@@ -264,7 +269,18 @@ fn measure_misses(
   sightings: [Sighting],
   transform: Transform,
 ) -> List<Miss> fails Problem {
-  proved require are_distinct_landmarks(marks, sightings)
+  proved require are_distinct_landmarks(marks, sightings) and transform.denominator.value() > 0
+
+  spec pairs = pairs_of(marks, sightings)
+
+  claim succeeds == every pair in pairs { transform.exact().image(pair.original) is not none }
+  claim if succeeds {
+    result.size == sightings.size and every at, miss in result {
+      miss.name == sightings[at].name
+        and miss.seen == pairs[at].seen
+        and miss.predicted == transform.exact().image(pairs[at].original)
+    }
+  }
 
   var misses = List<Miss>()
   for sighting in sightings {
@@ -398,6 +414,7 @@ pub proof fn other_reloads_are_ignored(a: Registry, b: Registry, name: Str) {
 fn accepted_transform(marks: Map<Label, Mark>, sightings: [Sighting]) -> Transform {
   proved require can_fit(marks, sightings)
   claim result.exact() == fit_of(marks, sightings)
+  claim result == fitting.fit(pair_up(marks, sightings))
 
   fitting.fit(pair_up(marks, sightings)) catch _ { never }
 }

@@ -6,6 +6,15 @@ const fewest_to_check = 4
 
 fn fit_within(marks: Map<Label, Mark>, sightings: [Sighting], tolerance: Tolerance) -> Fit
     fails Problem | Refusal {
+  claim succeeds
+    == (meets_tolerance(marks, sightings, tolerance)
+      or can_leave_one_out(marks, sightings, tolerance))
+  claim if succeeds {
+    meets_tolerance(marks, without(sightings, result.left_out), tolerance)
+      and result.transform == fitting.fit(pair_up(marks, without(sightings, result.left_out)))
+      and result.misses == measure_misses(marks, sightings, result.transform)
+  }
+
   pairs = pair_up(marks, sightings)
   if pairs.size < fewest_to_check { fail Problem.too_few_to_check(pairs.size) }
   if close_fit(marks, sightings, tolerance) is some(fit) { return fit }
@@ -13,6 +22,7 @@ fn fit_within(marks: Map<Label, Mark>, sightings: [Sighting], tolerance: Toleran
   suspects = find_suspects(marks, sightings, tolerance)
   if suspects.size > 1 { fail Problem.several_suspects(suspects) }
   if suspects.first() is some(suspect) {
+    prove meets_tolerance(marks, without(sightings, suspect), tolerance)
     transform = accepted_transform(marks, leave_out(sightings, suspect))
     return Fit { transform, misses: measure_misses(marks, sightings, transform), left_out: suspect }
   }
@@ -25,6 +35,9 @@ fn fit_within(marks: Map<Label, Mark>, sightings: [Sighting], tolerance: Toleran
 
 // Returns the fit to all of these, if they're enough to check it and it meets the tolerance.
 fn close_fit(marks: Map<Label, Mark>, sightings: [Sighting], tolerance: Tolerance) -> Fit? {
+  claim (result is not none) == meets_tolerance(marks, sightings, tolerance)
+  claim if result is some(close) { close == fit_landmarks(marks, sightings) }
+
   if sightings.size < fewest_to_check { return none }
   fit = fit_landmarks(marks, sightings) catch _ { return none }
   if fit.misses.all(miss => miss.seen.is_within(tolerance, miss.predicted)) { fit } else { none }
@@ -37,6 +50,7 @@ fn find_suspects(
   tolerance: Tolerance,
 ) -> List<Label> {
   proved require are_distinct_landmarks(marks, sightings)
+  claim result == suspects_of(marks, sightings, tolerance)
 
   sightings
     .filter(sighting => others_contradict(marks, sightings, sighting, tolerance))
@@ -51,6 +65,7 @@ fn others_contradict(
   tolerance: Tolerance,
 ) -> Bool {
   proved require marks.has(sighting.name)
+  claim result == is_suspect(marks, sightings, sighting, tolerance)
 
   fit = close_fit(marks, leave_out(sightings, sighting.name), tolerance) else return false
   predicted = fit.transform.apply(marks[sighting.name].position) else return true
@@ -58,6 +73,8 @@ fn others_contradict(
 }
 
 fn leave_out(sightings: [Sighting], name: Label?) -> List<Sighting> {
+  claim result == without(sightings, name)
+
   unwanted = name else return sightings
   sightings.filter(sighting => sighting.name != unwanted)
 }
