@@ -94,6 +94,9 @@ pub type Registry {
   // landmarks. `refit` claims the same, unless it's told that the grid hasn't moved.
   claim every method except [refit] { keeps_spots_anchored(old self, self) }
 
+  // A new fit rests on four or more landmarks, and misses none by more than the tolerance. `reload`
+  // and `refit` claim the same, unless they're told `any_miss`.
+  claim every method except [reload, refit] { new_fits_meet_tolerance(old self, self) }
   claim every method except [set_tolerance] { @tolerance == old @tolerance }
 
   // A refusal changes nothing, even in a method that's added later.
@@ -139,6 +142,7 @@ pub fn Registry.add(edit self, kind: Kind, name: Label, square: Label, position:
 // Starts a new load, given where some or all of the landmarks are now. It's fitted as by `fit`.
 pub fn Registry.reload(edit self, sightings: [Sighting], any_miss: Bool = false) -> Fit
     fails Problem | Refusal {
+  claim any_miss or new_fits_meet_tolerance(old self, self)
   claim succeeds == (old self).accepts(sightings, any_miss)
   claim if (old self).fit(sightings, any_miss) fails reason { fails reason }
   claim identical(@marks, old @marks)
@@ -165,6 +169,7 @@ pub fn Registry.refit(
   unmoved: Bool = false,
   any_miss: Bool = false,
 ) -> Fit fails Problem | Refusal {
+  claim any_miss or new_fits_meet_tolerance(old self, self)
   claim unmoved or keeps_spots_anchored(old self, self)
   claim succeeds
     == (@reloads.size > 0
@@ -234,6 +239,15 @@ pub fn Registry.fit(self, sightings: [Sighting], any_miss: Bool = false) -> Fit
   claim if succeeds {
     result.transform.exact() == fit_of(@marks, without(sightings, result.left_out))
       and is_least_squares(result.transform, pairs_of(@marks, without(sightings, result.left_out)))
+  }
+
+  claim if succeeds {
+    if @tolerance is some(tolerance) and not any_miss {
+      meets_tolerance(@marks, without(sightings, result.left_out), tolerance)
+        and result.left_out == sole_suspect(@marks, sightings, tolerance)
+    } else {
+      result.left_out is none
+    }
   }
 
   // A refusal is passed on with its reason, unless the tolerance has a better answer.

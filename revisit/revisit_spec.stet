@@ -45,6 +45,20 @@ spec fn can_leave_one_out(
     }
 }
 
+// The landmark to leave out, if the whole set doesn't meet the tolerance and has just one suspect.
+pub spec fn sole_suspect(
+  marks: Map<Label, Mark>,
+  sightings: [Sighting],
+  tolerance: Tolerance,
+) -> Label? {
+  suspects = suspects_of(marks, sightings, tolerance)
+  if suspects.size == 1 and not meets_tolerance(marks, sightings, tolerance) {
+    suspects[0]
+  } else {
+    none
+  }
+}
+
 // The names of the suspects, in the order given.
 pub spec fn suspects_of(
   marks: Map<Label, Mark>,
@@ -122,6 +136,14 @@ pub spec fn keeps_spots_anchored(was: Registry, now: Registry) -> Bool {
     if has_a_spot(was.marks, at + 2) {
       now.reloads[at] == sightings or agree_on_two(sightings, now.reloads[at])
     }
+  }
+}
+
+// Whether each load's sightings are either those that it had, or meet the tolerance that held.
+pub spec fn new_fits_meet_tolerance(was: Registry, now: Registry) -> Bool {
+  tolerance = was.tolerance else return true
+  every at, sightings in now.reloads {
+    was.reloads.get(at) == sightings or meets_tolerance(now.marks, sightings, tolerance)
   }
 }
 

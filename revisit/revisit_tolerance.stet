@@ -15,6 +15,28 @@ fn fit_within(marks: Map<Label, Mark>, sightings: [Sighting], tolerance: Toleran
       and result.misses == measure_misses(marks, sightings, result.transform)
   }
 
+  claim if succeeds { result.left_out == sole_suspect(marks, sightings, tolerance) }
+
+  // A refusal gives the first reason that applies.
+  spec names = suspects_of(marks, sightings, tolerance)
+  claim if pair_up(marks, sightings) fails problem {
+    fails Problem(given) and given == problem
+  } else if sightings.size < 4 {
+    fails Problem.too_few_to_check(sightings.size)
+  } else if meets_tolerance(marks, sightings, tolerance) {
+    succeeds
+  } else if names.size > 1 {
+    fails Problem.several_suspects(given) and given == names
+  } else if names.size == 1 {
+    succeeds or fails Problem.out_of_range(_)
+  } else if fit_landmarks(marks, sightings) fails reason {
+    fails reason
+  } else if sightings.size == 4 {
+    fails Problem.needs_a_fifth(tolerance)
+  } else {
+    fails Problem.no_suspect(tolerance)
+  }
+
   pairs = pair_up(marks, sightings)
   if pairs.size < fewest_to_check { fail Problem.too_few_to_check(pairs.size) }
   if close_fit(marks, sightings, tolerance) is some(fit) { return fit }
@@ -77,4 +99,13 @@ fn leave_out(sightings: [Sighting], name: Label?) -> List<Sighting> {
 
   unwanted = name else return sightings
   sightings.filter(sighting => sighting.name != unwanted)
+}
+
+// Without the landmark that was left out, the others are all kept, and have the same fit.
+pub proof fn left_out_is_as_if_not_given(registry: Registry, sightings: [Sighting]) {
+  claim if registry.fit(sightings) returns fit {
+    registry.fit(without(sightings, fit.left_out)) returns again
+      and again.left_out is none
+      and again.transform == fit.transform
+  }
 }

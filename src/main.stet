@@ -92,6 +92,13 @@ fn run(file: Path, command: Command) -> Text {
       or (last Registry.from_json(_) returned was and revisit.keeps_spots_anchored(was, now))
   }
 
+  // Only `--any-miss` lets a command store a fit that doesn't meet the tolerance.
+  claim before encode(now) {
+    command is :new
+      or (command is :reload(found) | :refit(found, _) and found.any_miss)
+      or (last Registry.from_json(_) returned was and revisit.new_fits_meet_tolerance(was, now))
+  }
+
   match command {
     :new => {
       io.save_new(file, encode(Registry.new()))
