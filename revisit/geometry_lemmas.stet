@@ -56,6 +56,24 @@ internal proof fn image_of_a_place(map: Affine, place: Place, point: Point) {
   same_places_round_alike(exact, map.moves(place))
 }
 
+internal proof fn same_map_same_image(a: Affine, b: Affine, point: Point) {
+  require a.is_same_map(b) and a.denominator > 0 and b.denominator > 0
+  claim a.image(point) == b.image(point)
+
+  place = Place { x: point.x.units, y: point.y.units, denominator: 1 }
+  same_map_same_place(a, b, place)
+  image_of_a_place(a, place, point)
+  image_of_a_place(b, place, point)
+}
+
+internal proof fn exact_image(map: Affine, from: Point, to: Point) {
+  require map.takes_exactly(from, to)
+  claim map.image(from) == to
+
+  only_one_is_nearest(to.x.units, map.x.at(from), map.denominator)
+  only_one_is_nearest(to.y.units, map.y.at(from), map.denominator)
+}
+
 // If `then` took a place to `point`, undoing it and applying `now` gives where `now` takes the
 // place.
 internal proof fn back_and_forward(then: Affine, now: Affine, place: Place, point: Point) {

@@ -109,3 +109,39 @@ pub proof fn left_out_is_as_if_not_given(registry: Registry, sightings: [Sightin
       and again.transform == fit.transform
   }
 }
+
+// Suppose that the grid moved by `move`, one sighting is off by more than the tolerance, and the
+// others are exact and have a fit. Then no good landmark is left out, and leaving out the wrong one
+// gives the true move.
+pub proof fn a_good_landmark_is_not_blamed(
+  registry: Registry,
+  sightings: [Sighting],
+  wrong: Sighting,
+  move: Affine,
+  tolerance: Tolerance,
+) {
+  spec marks = registry.marks
+  spec others = without(sightings, wrong.name)
+
+  require registry.tolerance == tolerance and sightings.has(wrong) and marks.has(wrong.name)
+  require others.size >= 4 and can_fit(marks, others) and moved_by(move, pairs_of(marks, others))
+
+  spec original = marks[wrong.name].position
+
+  require not comes_within(move, Pair { original, seen: wrong.position }, tolerance)
+
+  claim if registry.fit(sightings) returns fit and fit.left_out is some(name) {
+    name == wrong.name and fit.transform.exact().is_same_map(move)
+  }
+
+  best = fit_of(marks, others)
+  fitting.the_fit_is_the_move(pairs_of(marks, others), move)
+  prove every pair in pairs_of(marks, others) { best.image(pair.original) == pair.seen } by {
+    geometry.same_map_same_image(best, move, pair.original)
+    geometry.exact_image(move, pair.original, pair.seen)
+  }
+
+  geometry.same_map_same_image(best, move, original)
+  prove is_suspect(marks, sightings, wrong, tolerance)
+  prove suspects_of(marks, sightings, tolerance).has(wrong.name)
+}
