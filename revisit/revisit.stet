@@ -259,6 +259,10 @@ pub fn Registry.fit(self, sightings: [Sighting], any_miss: Bool = false) -> Fit
         and (sightings.size < 4 or suspects_of(@marks, sightings, tolerance).size > 0))
   }
 
+  claim if @tolerance is some(tolerance) and not any_miss {
+    if fit_within(@marks, sightings, tolerance) fails reason { fails reason }
+  }
+
   if @tolerance is some(tolerance) and not any_miss {
     fit_within(@marks, sightings, tolerance)
   } else {
