@@ -30,7 +30,7 @@ A library and a small command that remember spots on a microscope specimen grid,
     name  kind  square         x        y
     cell  spot  D3      -270.299  235.000
 
-- Run `reload` each time the grid goes back in, before you note more spots. Any three or more landmarks will do, and the farther apart the better. A large miss, or a scale far from 1, suggests a mistaken one.
+- Run `reload` each time the grid goes back in, before you note more spots. Any three or more landmarks will do, or four under a tolerance, and the farther apart the better. A large miss, or a scale far from 1, suggests a mistaken one.
 - If a reload is refused, a second line on standard error says to note nothing until one is accepted. A refusal stores nothing, so a mark that's noted anyway counts in the old load, and spoils its own prediction or, if it's a landmark, all of them.
 - `refit` takes the same operands, and replaces the current load's fit. Use it to correct a position, or to use more landmarks, while the grid is still in.
 - Once a spot has been noted in this load, a refit is refused, as "the grid seems to have moved", unless at least two of its landmarks are at most 5 µm, in a straight line, from the sightings that it would replace. Any other refusal comes first. `refit --unmoved` skips just this check, for when most of those sightings were mistyped.
@@ -41,8 +41,39 @@ Landmarks are too straight if their standard deviation along their best line is 
 
 It exits with 1 for a refusal, with 2 for a bad command line or file, and with 3 if the work was done but its output was lost. A closed pipe ends it with 141.
 
+## A tolerance
+`tolerance D` sets the largest miss that you'll accept on this grid, above 0, and keeps it in the file. `tolerance off` removes it, and `tolerance` alone prints it. A grid starts with none, and changing it doesn't affect the fits that are stored. On a grid with six landmarks:
+
+    $ revisit grid.json tolerance 5
+    tolerance 5.000
+    $ revisit grid.json reload tear=40,-15 dust=40,785 crack=-760,-15 fold=-675,785 pit=-360,385
+    revisit: refused: can't tell which landmark is wrong: tear, fold
+    revisit: still in load 1: note nothing until a reload is accepted
+    $ revisit grid.json reload tear=40,-15 dust=40,785 crack=-760,-15 fold=-675,785 pit=-360,385 hole=-1060,285
+    load 2: rotated 90.00 degrees, scaled by 1.0000 to 1.0000
+    landmark    miss
+    tear       0.000
+    dust       0.000
+    crack      0.000
+    fold      85.000
+    pit        0.000
+    hole       0.000
+    Left out of the fit: fold
+
+- `reload` and `refit` then need at least four landmarks, and a fit that misses none of them by more than D. The distance is compared before it's rounded, and exactly D is within.
+- If five or more have no such fit, even because they're too straight, flattened or mirrored, each is left out in turn. One is a *suspect* if the others have such a fit, and it misses that one by more than D.
+- A sole suspect is left out, and its sighting isn't stored. It's still a landmark, which `locate` predicts and later fits may use. With several suspects or none, the fit is refused.
+- A refit's check for a move comes last, and counts only the landmarks that were kept.
+- `--any-miss` makes one `reload` or `refit` ignore the tolerance, as when only three landmarks survive. It skips no other check, and `--unmoved` doesn't skip this one.
+
+Its limits:
+- Only one landmark is ever left out.
+- An error can go unnoticed in a landmark that the others barely check, such as one that's far from them, or the only one off their line. The fit bends to meet it.
+- The sole suspect can be a good landmark, as when two others are wrong in ways that agree, or the good ones alone are too straight.
+- The search for suspects takes about 0.1 s for 200 landmarks, and grows with the square of their number.
+
 ## The library
-The package in revisit/ uses no files. Its `Registry` has `add`, `reload`, `refit`, `fit` (which stores nothing), `locate`, `locate_each`, `to_json` and `from_json`. `refit` has the same check for a move, which `unmoved: true` skips. Start from [examples/demo.stet](examples/demo.stet), which `stet build examples/demo.stet -o tmp/demo` builds.
+The package in revisit/ uses no files. Its `Registry` has `add`, `set_tolerance`, `reload`, `refit`, `fit` (which stores nothing), `locate`, `locate_each`, `to_json` and `from_json`. `refit` has the same check for a move, which `unmoved: true` skips. `fit`, `reload` and `refit` keep to the tolerance unless they're given `any_miss: true`. A `Fit`'s `left_out` names the landmark that was left out, and the failure `Problem.several_suspects` lists the suspects. Start from [examples/demo.stet](examples/demo.stet), which `stet build examples/demo.stet -o tmp/demo` builds.
 
 ## What's proved
 The proofs assume the claims of Stet's own libraries, such as its big integers and JSON. "Too large" means more than a position can hold, which is about 9 million kilometers.
@@ -51,18 +82,25 @@ The proofs assume the claims of Stet's own libraries, such as its big integers a
 - No method of a registry overwrites or loses a spot, a landmark or the sightings of a load that has ended. A method that refuses leaves the registry as it was.
 - Unless `refit` is told `unmoved`, no method replaces the sightings of a load that has a spot by ones that agree with them, to within 5 µm, on fewer than two landmarks.
 - In any registry, even after more spots are added or it's read by `from_json`, every stored reload still fits.
-- `from_json` accepts whatever `to_json` wrote, and gives the same marks and reloads.
-- The command writes only by creating a new file or by updating one. The registry that it encodes for an update has every mark that it read, unchanged. Unless the command is `refit --unmoved`, it also keeps the rule above on the sightings of a load that has a spot. Getting those bytes into the file is only tested.
+- `from_json` accepts whatever `to_json` wrote, and gives the same marks, reloads and tolerance.
+- The command writes only by creating a new file or by updating one. The registry that it encodes for an update has every mark that it read, unchanged. Unless the command is `refit --unmoved`, it also keeps the rule above on the sightings of a load that has a spot. Unless it has `--any-miss`, it keeps the first rule under "With a tolerance" too. Getting those bytes into the file is only tested.
 
 **Accepting and refusing**
-- `fit`, `reload` and `refit` accept sightings just when they name different landmarks, there are at least three, they aren't too straight at first or now, and their fit neither flattens nor mirrors the grid, nor gives a landmark too large a position. `refit` also needs an earlier reload and, if its load has a spot and it isn't told `unmoved`, two landmarks that agree with that load's sightings. It only says that the grid seems to have moved if there's no other reason to refuse.
-- Too few, too straight, flattened and mirrored are each refused with their own reason, the first that applies. A name is only called unknown or repeated if it is.
-- Landmarks on a line, or 20 to 1 or more along one, are never accepted. Those that are called too straight are at least 19.97 to 1.
-- An accepted transform never mirrors. With exact measurements, a mirror image is always refused, and a grid that was only turned and shifted never has its fit refused unless the landmarks were too few or too straight to begin with, or a position is too large. `refit` may still refuse that fit because the grid has moved.
+- With no tolerance, or with `any_miss`, nothing is left out, and `fit`, `reload` and `refit` accept sightings just when they name different landmarks, there are at least three, they aren't too straight at first or now, and their fit neither flattens nor mirrors the grid, nor gives a landmark too large a position. With or without a tolerance, `refit` also needs an earlier reload and, if its load has a spot and it isn't told `unmoved`, two kept landmarks that agree with that load's sightings. It only says that the grid seems to have moved if there's no other reason to refuse.
+- Too few, too straight, flattened and mirrored are each refused with their own reason, the first that applies, unless a tolerance finds fewer than four landmarks, or a suspect. A name is only called unknown or repeated if it is.
+- No accepted fit rests on landmarks that are on a line, or 20 to 1 or more along one. Those that are called too straight are at least 19.97 to 1.
+- An accepted transform never mirrors. With exact measurements and no tolerance, a mirror image is always refused, and a grid that was only turned and shifted never has its fit refused unless the landmarks were too few or too straight to begin with, or a position is too large. `refit` may still refuse that fit because the grid has moved.
+
+**With a tolerance**
+- Unless it's told `any_miss`, no method stores a new fit that rests on fewer than four landmarks, or misses one of those by more than the tolerance.
+- Sightings of different landmarks have their fit accepted just when they all meet the tolerance, or there's one suspect, to which the others' fit doesn't give too large a position. Each refusal has its own reason, and several suspects are all named, in the order given.
+- A landmark is left out only if the whole set doesn't meet the tolerance and it's the sole suspect, and the `Fit` then names it. The transform and the stored sightings are as if it hadn't been given. Printing its name is only tested.
+- If one sighting is off by more than the tolerance, and the other four or more are exact and have an acceptable fit, no good landmark is left out. That doesn't say that the wrong one is noticed.
+- Only `set_tolerance` changes the tolerance, and it changes nothing else.
 
 **Fitting and finding**
-- No affine transform with rational coefficients has a smaller sum of squared misses than an accepted fit.
-- An accepted fit lists every landmark that it was given, with where it was seen and where the transform puts it, to the nearest nanometer. The distance between those is only tested.
+- No affine transform with rational coefficients has a smaller sum of squared misses than an accepted fit, over the landmarks that were kept.
+- An accepted fit lists every landmark that it was given, even one that's left out, with where it was seen and where the transform puts it, to the nearest nanometer. The distance between those is only tested.
 - `locate` and `locate_each` give a mark from the current load as it was noted. They take an earlier one back to the first load by the inverse of its own load's fit, and then forward by the latest fit, and round only the answer, to the nanometer. They fail only for an unknown name or too large a position.
 - `Transform.inverse` exactly undoes any transform that can be undone, which every accepted one can.
 - If the grid moved by affine maps and everything was measured exactly, a mark is found where it really is, to the nearest nanometer. That includes a spot noted after a reload. Nothing is proved about how far noisy measurements can put it from there.
@@ -70,8 +108,8 @@ The proofs assume the claims of Stet's own libraries, such as its big integers a
 - The library never panics, on any input or file, unless memory runs out.
 
 ## What's only tested
-- The distance of a miss, the rotation and the scales, which are worked out in floats.
+- The printed distance of a miss, the rotation and the scales, which are worked out in floats.
 - That the formula for a flattened fit means 20 to 1.
 - That malformed JSON is refused, and the wording of each refusal.
 - The rest of the command: reading its operands, which method it calls, what it prints, the line after a refused reload, its exit codes and that it doesn't panic. So is that a refusal leaves the file alone, and that crashes and simultaneous runs lose nothing.
-- A script compares the command with a separate solver, on noisy reloads and refits of up to 52,000 marks.
+- A script compares the command with a separate solver, on noisy reloads and refits of up to 52,000 marks, and on mistaken reloads under a tolerance. It also checks that one of 200 landmarks takes under a second.

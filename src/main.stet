@@ -21,7 +21,7 @@ type Command =
   | spot(Note)                 // note a spot where it is now
   | reload(Found)              // start a new load, given where the landmarks are now
   | refit(Found, Override)     // replace this load's fit, if the grid hasn't moved since
-  | tolerance(Limit)           // print or set the largest miss that a new fit may have
+  | tolerance(Limit)           // print the largest miss that's accepted, or set it to D or off
   | locate(names: List<Text>)  // predict where these marks, or all of them, are now
   | list                       // print every mark as it was noted
 
