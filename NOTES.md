@@ -1,7 +1,7 @@
 # Notes
 
 ## Open questions
-None.
+- What should `undo` do once a spot has been noted in the load that it would take back? The ticket makes no exception, but that spot's position means nothing without the load's sightings. Dropping the spot, or converting its position, breaks rule 1. Keeping it for the next reload with that number breaks rule 7, and counting it in the load before misplaces it if the grid really moved. So for now that `undo` is refused, with exit 1. If you want a way past this, it could be an option by which you say that the grid hadn't moved.
 
 ## Rules that must always hold
 1. A position that I noted for a spot or a landmark is never overwritten or lost.
@@ -14,12 +14,15 @@ None.
 8. Under a tolerance, unless I say `--any-miss`, a newly accepted fit rests on at least four landmarks, and misses none of those by more than the tolerance.
 9. A landmark is left out only if it's the sole suspect, and I'm always told. What's stored is then just as if I hadn't given it.
 10. Changing the tolerance never alters or rejects a fit that's already stored.
+11. An accepted `reload`, followed straight away by `undo`, leaves everything stored, and every prediction, just as it was before that reload.
 
 ## Other rules
 - Spots and landmarks share one set of names, which are compared exactly. A name or a grid square is any text that isn't blank, and a square is only a label.
 - A mark can't be changed or removed. Leave a mistyped landmark out of the fits.
 - A spot may be added after a reload, and a landmark may not.
-- The sightings of a load that has ended can't be changed, even if one was mistyped.
+- The sightings of a load that has ended can't be changed, even if one was mistyped, unless `undo` makes it the current load again.
+- `undo` is refused if a spot was noted in the current load, to keep rule 1, and names the first such spot. Spots from earlier loads don't stop it.
+- The fit that `undo` goes back to isn't a new one, so it needn't meet the tolerance (rule 10).
 - Each refit is compared with the sightings that it replaces, and not with the load's first ones, so several moves of 5 µm or less can add up.
 - A doubtful fit is accepted, with its misses reported. That goes for a scale far from 1, landmarks that are bunched together and, unless a tolerance applies, large misses.
 - If the fit to the others gives a landmark a position that's too large to represent, that counts as missing it by more than the tolerance. If it's the sole suspect, the fit is refused for that position, since rule 6 needs its miss.
