@@ -42,6 +42,8 @@ pub type Problem =
   | no_such_mark(Text)
   | never_reloaded
   | seems_moved
+  | nothing_to_undo
+  | would_lose_spot(Text)
   | not_a_landmark(Text)
   | sighted_twice(Text)
   | out_of_range(Text)
@@ -58,6 +60,8 @@ pub Problem is Shown {
       :no_such_mark(name) => "no spot or landmark is named {name}"
       :never_reloaded => "there's no fit to replace, since the grid hasn't been reloaded"
       :seems_moved => "the grid seems to have moved: use reload, or refit --unmoved if it hasn't"
+      :nothing_to_undo => "there's no reload to take back"
+      :would_lose_spot(name) => "the spot {name} was noted after this reload, and would be lost"
       :not_a_landmark(name) => "no landmark is named {name}"
       :sighted_twice(name) => "the landmark {name} is given twice"
       :out_of_range(name) => "the predicted position of {name} is too large to represent"
@@ -196,13 +200,31 @@ pub fn Registry.refit(
   if @reloads.is_empty() { fail Problem.never_reloaded }
   fit = @fit(sightings, any_miss)
   kept = leave_out(sightings, fit.left_out)
-  has_spots = @marks.any((_, mark) => mark.kind == :spot and mark.load == @load())
+  has_spots = @first_spot_of_load() is not none
   if has_spots and not unmoved and not two_agree(@reloads[@reloads.size - 1], kept) {
     fail Problem.seems_moved
   }
 
   @reloads[@reloads.size - 1] = kept
   fit
+}
+
+// Takes back the latest reload, so that the load before it is the current one again, with the fit
+// that it had. It's refused if a spot has been noted since, because that spot's position means
+// nothing without the sightings of its load.
+pub fn Registry.undo(edit self) fails Problem {
+  if @reloads.is_empty() { fail :nothing_to_undo }
+  if @first_spot_of_load() is some(name) { fail :would_lose_spot(name) }
+  _ = @reloads.pop()
+}
+
+// The name of the first spot that was noted in the current load.
+fn Registry.first_spot_of_load(self) -> Label? {
+  for name, mark in @marks {
+    if mark.kind == :spot and mark.load == @load() { return name }
+  }
+
+  none
 }
 
 // Two sightings of a landmark agree if they're at most this far apart.

@@ -115,6 +115,46 @@ test "a refit needs two landmarks that stayed, once its load has a spot, unless 
   }
 }
 
+test "each undo takes back one reload, even a refitted one, until none is left" {
+  var grid = sample()
+  _ = grid.reload(sight(at => point(at.x + 7, at.y)))
+  _ = grid.refit(sight(at => point(at.x + 9, at.y)))
+  second_load = copy grid
+  _ = grid.reload(sight(at => point(-at.y, at.x)))
+  if each(false, true) { _ = grid.refit(sight(at => at)) }
+
+  grid.undo()
+  expect grid == second_load
+  expect grid.locate("cell") == point(39, 40)
+  grid.undo()
+  expect grid.undo() fails :nothing_to_undo
+  expect grid == sample()
+}
+
+test "undo goes back to a load that has a spot, and no further" {
+  var grid = sample()
+  _ = grid.reload(sight(at => point(-at.y, at.x)))
+  grid.add(:spot, "late", "B2", point(1, 2))
+  grid.add(:spot, "later", "B2", point(3, 4))
+  before = copy grid
+  _ = grid.reload(sight(at => at))
+  grid.undo()
+  expect grid.undo() fails :would_lose_spot("late")
+  expect grid == before
+}
+
+test "undo keeps the latest tolerance, and goes back to a fit that doesn't meet it" {
+  var grid = sample()
+  _ = grid.reload(sight(at => point(at.x + 7, at.y))[..3])
+  grid.set_tolerance(9)
+  _ = grid.reload(sight(at => at))
+  latest: Tolerance? = each(some(5), none)
+  grid.set_tolerance(latest)
+  grid.undo()
+  expect grid.tolerance == latest
+  expect grid.locate("cell") == point(37, 40)
+}
+
 test "noisy reloads leave no trace in a later prediction" (noises: List<[i8; 4]>) {
   var grid = sample()
   for noise in noises {
@@ -163,24 +203,35 @@ fn Pose.stage_position(self, on_grid: Point) -> Point {
   point(at.x + Microns(@x), at.y + Microns(@y))
 }
 
-type Step = note(i16, i16) | reload(Pose) | upside_down(Pose)
+type Step = note(i16, i16) | reload(Pose) | upside_down(Pose) | undo
 
 test "every spot is found where it really is, whenever it was noted" (steps: List<Step>) {
   var grid = sample(), pose = Pose {}, on_grid = Map<Text, Point>()
+  var can_return_to = List<Pose>()
   for at, step in steps {
     match step {
       :note(x, y) => {
         place = point(Microns(x), Microns(y))
         on_grid["spot {at}"] = place
         grid.add(:spot, "spot {at}", "B2", pose.stage_position(place))
+        can_return_to.clear()
       }
       :reload(next) => {
+        can_return_to.push(pose)
         pose = next
         _ = grid.reload(sight(place => next.stage_position(place)))
       }
       :upside_down(next) => {
         flipped = sight(place => next.stage_position(point(-place.x, place.y)))
         expect grid.reload(flipped) fails Refusal.mirrored
+      }
+      :undo => if can_return_to.pop() is some(earlier) {
+        pose = earlier
+        grid.undo()
+      } else if grid.load() == 1 {
+        expect grid.undo() fails :nothing_to_undo
+      } else {
+        expect grid.undo() fails :would_lose_spot(_)
       }
     }
   }
