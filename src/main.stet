@@ -21,6 +21,7 @@ type Command =
   | spot(Note)                 // note a spot where it is now
   | reload(Found)              // start a new load, given where the landmarks are now
   | refit(Found, Override)     // replace this load's fit, if the grid hasn't moved since
+  | undo                       // take back the latest reload, unless a spot was noted since
   | tolerance(Limit)           // print the largest miss that's accepted, or set it to D or off
   | locate(names: List<Text>)  // predict where these marks, or all of them, are now
   | list                       // print every mark as it was noted
@@ -116,6 +117,10 @@ fn run(file: Path, command: Command) -> Text {
     :refit(found, override) => change_registry(file, (edit registry) => {
       fit = registry.refit(found.sightings(), override.unmoved, found.any_miss)
       report.fit(fit, registry.load())
+    })
+    :undo => change_registry(file, (edit registry) => {
+      registry.undo()
+      "back in load {registry.load()}\n"
     })
     :tolerance(limit) => match limit.operand {
       some(operand) => change_registry(file, (edit registry) => {

@@ -527,6 +527,71 @@ test "--any-miss makes one fit as if there were no tolerance" with scenarios {
   })
 }
 
+const turned_reload = "grid reload tear=40,-15 dust=40,785 crack=-760,-15 fold=-760,785"
+
+// What's printed for an exact fit to the four corners.
+fn exact_fit(load: Int, degrees: Str) -> CommandResult {
+  printed([
+    "load {load}: rotated {degrees} degrees, scaled by 1.0000 to 1.0000",
+    "landmark   miss",
+    "tear      0.000",
+    "dust      0.000",
+    "crack     0.000",
+    "fold      0.000",
+  ])
+}
+
+test "after an undo, every command works in the load before" with scenarios {
+  with_tolerance(() => {
+    expect run_command("grid tolerance off").exit_code == 0
+    expect run_command(turned_reload).exit_code == 0
+    expect run_command("grid undo") == printed(["back in load 2"])
+    expect run_command("grid locate cell virus") == printed([
+      "name   kind  square        x        y",
+      "cell   spot  D3      350.000  360.000",
+      "virus  spot  G7      700.000  600.000",
+    ])
+    expect_failure(turned_reload.replace("reload", "refit"), 1, seems_moved)
+    expect run_command("grid refit tear=102,50 dust=902,50 crack=102,850 fold=902,850")
+      == exact_fit(2, "0.00")
+    expect run_command(turned_reload) == exact_fit(3, "90.00")
+  })
+}
+
+test "undo stops at the first load, where landmarks can be added again" with scenarios {
+  with_reloaded_grid(() => {
+    expect run_command("grid reload a=7,0 b=107,0 d=7,100").exit_code == 0
+    expect run_command("grid undo") == printed(["back in load 2"])
+    expect run_command("grid undo") == printed(["back in load 1"])
+    expect_failure("grid undo", 1, "refused: there's no reload to take back")
+    expect run_command("grid landmark chip B7 600 100") == printed(["landmark noted in load 1"])
+  })
+}
+
+test "a reload and an undo leave the file and the predictions as they were" with scenarios {
+  option = each("", "--any-miss")
+  with_tolerance(() => {
+    before = (read_file("grid"), run_command("grid locate"))
+    expect run_command("grid reload {option} {fold_is_wrong}").exit_code == 0
+    expect run_command("grid undo") == printed(["back in load 2"])
+    expect (read_file("grid"), run_command("grid locate")) == before
+  })
+}
+
+test "an undo that would lose a spot is refused" with scenarios {
+  reason = "the spot cell was noted after this reload, and would be lost"
+  with_late_spot(() => expect_failure("grid undo", 1, "refused: {reason}"))
+}
+
+test "undo takes no operands" with scenarios {
+  operands = each("2", "-1", "''", "a=0,0", "--unmoved", "--any-miss")
+  with_reloaded_grid(() => {
+    before = read_file("grid")
+    expect run_command("grid undo {operands}").exit_code == 2
+    expect read_file("grid") == before
+  })
+}
+
 test "a fit is reported however large or small its scale is" {
   most = Microns.units(Int.max_value())
   was: Microns = each(0.001, most)
@@ -589,4 +654,13 @@ test "a refit takes turns with another command" with scenarios {
 
 test "whatever fails in a refit, the registry is the old one or the new one" with scenarios {
   with_reloaded_grid(() => check_all_or_nothing(refit, reads: ["grid list", "grid locate"]))
+}
+
+test "an undo takes turns with another command" with scenarios {
+  other = each(Writer.all.map(writer => writer.arguments) + [refit, "grid undo"])
+  with_reloaded_grid(() => check_concurrent("grid undo", other))
+}
+
+test "whatever fails in an undo, the registry is the old one or the new one" with scenarios {
+  with_reloaded_grid(() => check_all_or_nothing("grid undo", reads: ["grid list", "grid locate"]))
 }

@@ -135,12 +135,18 @@ def check(landmark_count, spot_count):
             for name, position in zip(landmarks, seen)
         ]
 
+        # A reload that never happened leaves no trace once it's taken back.
+        run("reload", *operands_for(landmarks, landmarks.values()))
+        assert run("undo") == [f"back in load {load}".split()]
+
         located = {row[0]: [Fraction(cell) * 1000 for cell in row[3:]] for row in run("locate")[1:]}
         assert located == expected
 
         # Later loads have to find this spot through the inverse of this noisy fit, or its refit.
         [(name, (x, y))] = scatter(f"late{load}-", 1).items()
         run("spot", name, "B2", str(x / 1000), str(y / 1000))
+        reason = f"the spot {name} was noted after this reload, and would be lost"
+        run("undo", refusal=[f"refused: {reason}"])
         if load == 3:
             fit = [solve(landmarks.values(), targets) for targets in zip(*refit(landmarks, seen))]
         spots[name] = undo(fit, (x, y))
