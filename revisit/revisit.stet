@@ -90,12 +90,15 @@ pub type Registry {
 
   // Nor are the sightings of a load that has ended, on which its spots' predictions rest.
   claim every method {
-    @reloads.size >= old @reloads.size
+    @reloads.size >= (old @reloads).size - 1
       and every at in 0..(old @reloads).size - 1 { @reloads[at] == (old @reloads)[at] }
   }
 
-  // A load that has a spot never gets sightings that agree with its own on fewer than two
-  // landmarks. `refit` claims the same, unless it's told that the grid hasn't moved.
+  // Only `undo` drops a load.
+  claim every method except [undo] { @reloads.size >= old @reloads.size }
+
+  // A load that has a spot is never dropped, and never gets sightings that agree with its own on
+  // fewer than two landmarks. `refit` claims the same, unless it's told that the grid hasn't moved.
   claim every method except [refit] { keeps_spots_anchored(old self, self) }
 
   // A new fit rests on four or more landmarks, and misses none by more than the tolerance. `reload`
@@ -213,6 +216,15 @@ pub fn Registry.refit(
 // that it had. It's refused if a spot has been noted since, because that spot's position means
 // nothing without the sightings of its load.
 pub fn Registry.undo(edit self) fails Problem {
+  claim identical(@marks, old @marks)
+  claim if (old @reloads).size == 0 {
+    fails :nothing_to_undo
+  } else if has_a_spot(@marks, (old @reloads).size + 1) {
+    fails :would_lose_spot(name) and @marks.get(name)?.load == (old @reloads).size + 1
+  } else {
+    succeeds and @reloads == (old @reloads)[..(old @reloads).size - 1]
+  }
+
   if @reloads.is_empty() { fail :nothing_to_undo }
   if @first_spot_of_load() is some(name) { fail :would_lose_spot(name) }
   _ = @reloads.pop()
@@ -220,6 +232,9 @@ pub fn Registry.undo(edit self) fails Problem {
 
 // The name of the first spot that was noted in the current load.
 fn Registry.first_spot_of_load(self) -> Label? {
+  claim (result is not none) == has_a_spot(@marks, @reloads.size + 1)
+  claim if result is some(name) { @marks.get(name)?.load == @reloads.size + 1 }
+
   for name, mark in @marks {
     if mark.kind == :spot and mark.load == @load() { return name }
   }

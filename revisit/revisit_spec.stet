@@ -132,9 +132,10 @@ pub spec fn pairs_of(marks: Map<Label, Mark>, sightings: [Sighting]) -> [Pair] {
 // Whether each load that had a spot still has its sightings, or ones that agree with them. Those of
 // load 2 are the first reload's.
 pub spec fn keeps_spots_anchored(was: Registry, now: Registry) -> Bool {
-  now.reloads.size >= was.reloads.size and every at, sightings in was.reloads {
+  every at, sightings in was.reloads {
     if has_a_spot(was.marks, at + 2) {
-      now.reloads[at] == sightings or agree_on_two(sightings, now.reloads[at])
+      at < now.reloads.size
+        and (now.reloads[at] == sightings or agree_on_two(sightings, now.reloads[at]))
     }
   }
 }

@@ -93,6 +93,17 @@ fn run(file: Path, command: Command) -> Text {
       or (last Registry.from_json(_) returned was and revisit.keeps_spots_anchored(was, now))
   }
 
+  // Only `undo` drops a load, and it drops just the latest.
+  claim before encode(now) {
+    command is :new
+      or (last Registry.from_json(_) returned was
+        and if command is :undo {
+          was.reloads.size > 0 and now.reloads == was.reloads[..was.reloads.size - 1]
+        } else {
+          now.reloads.size >= was.reloads.size
+        })
+  }
+
   // Only `--any-miss` lets a command store a fit that doesn't meet the tolerance.
   claim before encode(now) {
     command is :new
