@@ -466,6 +466,33 @@ pub proof fn other_reloads_are_ignored(a: Registry, b: Registry, name: Str) {
   claim if a.locate(name) returns position { b.locate(name) == position }
 }
 
+// An accepted reload can always be taken back straight away, which leaves the registry and every
+// prediction just as they were.
+pub proof fn undo_reverses_reload(
+  registry: Registry,
+  sightings: [Sighting],
+  any_miss: Bool,
+  name: Str,
+) {
+  require registry.accepts(sightings, any_miss)
+
+  claim reloaded_and_undone(registry, sightings, any_miss) returns undone
+    and identical(undone, registry)
+    and undone.prediction(name) == registry.prediction(name)
+}
+
+// This is only for the claim above, which can't itself make calls that edit.
+fn reloaded_and_undone(registry: Registry, sightings: [Sighting], any_miss: Bool) -> Registry {
+  claim succeeds == registry.accepts(sightings, any_miss)
+  claim if succeeds { identical(result, registry) }
+
+  var changed = copy registry
+  _ = changed.reload(sightings, any_miss)
+  changed.undo()
+  prove changed.reloads == registry.reloads
+  changed
+}
+
 fn accepted_transform(marks: Map<Label, Mark>, sightings: [Sighting]) -> Transform {
   proved require can_fit(marks, sightings)
   claim result.exact() == fit_of(marks, sightings)
