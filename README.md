@@ -35,6 +35,8 @@ A library and a small command that remember spots on a microscope specimen grid,
 - `refit` takes the same operands, and replaces the current load's fit. Use it to correct a position, or to use more landmarks, while the grid is still in.
 - Once a spot has been noted in this load, a refit is refused, as "the grid seems to have moved", unless at least two of its landmarks are at most 5 µm, in a straight line, from the sightings that it would replace. Any other refusal comes first. `refit --unmoved` skips just this check, for when most of those sightings were mistyped.
 - A move of 5 µm or less isn't noticed. That's measured at the landmarks, so a slight turn about two that are close together isn't either, though it moves a distant spot by more. Such a refit misplaces the spots noted in this load, as `--unmoved` does after any move.
+- `undo` takes back the latest reload, even if it was refitted, and prints the load that the grid is now in, as `back in load 1`. Every command then works in that load, with the fit that it had, and the tolerance stays as you last set it. Run it again to take back the reload before that. There's no redo, and a refused reload doesn't count, so an `undo` after one takes back the last that was accepted.
+- `undo` is refused in load 1. It's also refused once a spot has been noted in the current load, since that spot couldn't be found without the load's sightings.
 - `locate` with no names predicts every spot and landmark. `list` prints them as they were noted.
 
 Landmarks are too straight if their standard deviation along their best line is at least 20 times that across it, in either the original or the new positions.
@@ -73,17 +75,19 @@ Its limits:
 - The search for suspects takes about 0.1 s for 200 landmarks, and grows with the square of their number.
 
 ## The library
-The package in revisit/ uses no files. Its `Registry` has `add`, `set_tolerance`, `reload`, `refit`, `fit` (which stores nothing), `locate`, `locate_each`, `to_json` and `from_json`. `refit` has the same check for a move, which `unmoved: true` skips. `fit`, `reload` and `refit` keep to the tolerance unless they're given `any_miss: true`. A `Fit`'s `left_out` names the landmark that was left out, and the failure `Problem.several_suspects` lists the suspects. Start from [examples/demo.stet](examples/demo.stet), which `stet build examples/demo.stet -o tmp/demo` builds.
+The package in revisit/ uses no files. Its `Registry` has `add`, `set_tolerance`, `reload`, `refit`, `undo`, `fit` (which stores nothing), `locate`, `locate_each`, `to_json` and `from_json`. `refit` has the same check for a move, which `unmoved: true` skips. `fit`, `reload` and `refit` keep to the tolerance unless they're given `any_miss: true`. A `Fit`'s `left_out` names the landmark that was left out, and the failure `Problem.several_suspects` lists the suspects. Start from [examples/demo.stet](examples/demo.stet), which `stet build examples/demo.stet -o tmp/demo` builds.
 
 ## What's proved
 The proofs assume the claims of Stet's own libraries, such as its big integers and JSON. "Too large" means more than a position can hold, which is about 9 million kilometers.
 
 **Keeping what you noted**
 - No method of a registry overwrites or loses a spot, a landmark or the sightings of a load that has ended. A method that refuses leaves the registry as it was.
+- Only `undo` drops a load. It drops just the current one, and changes nothing else. It's accepted just when there's a reload to take back, and no spot was noted in its load.
+- An accepted `reload` can always be undone straight away, which leaves the registry and every prediction as they were before it.
 - Unless `refit` is told `unmoved`, no method replaces the sightings of a load that has a spot by ones that agree with them, to within 5 µm, on fewer than two landmarks.
 - In any registry, even after more spots are added or it's read by `from_json`, every stored reload still fits.
 - `from_json` accepts whatever `to_json` wrote, and gives the same marks, reloads and tolerance.
-- The command writes only by creating a new file or by updating one. The registry that it encodes for an update has every mark that it read, unchanged. Unless the command is `refit --unmoved`, it also keeps the rule above on the sightings of a load that has a spot. Unless it has `--any-miss`, it keeps the first rule under "With a tolerance" too. Getting those bytes into the file is only tested.
+- The command writes only by creating a new file or by updating one. The registry that it encodes for an update has every mark that it read, unchanged. It has at least as many loads, except that `undo` drops the latest, and never one that has a spot. Unless the command is `refit --unmoved`, it also keeps the rule above on the sightings of a load that has a spot. Unless it has `--any-miss`, it keeps the first rule under "With a tolerance" too. Getting those bytes into the file is only tested.
 
 **Accepting and refusing**
 - With no tolerance, or with `any_miss`, nothing is left out, and `fit`, `reload` and `refit` accept sightings just when they name different landmarks, there are at least three, they aren't too straight at first or now, and their fit neither flattens nor mirrors the grid, nor gives a landmark too large a position. With or without a tolerance, `refit` also needs an earlier reload and, if its load has a spot and it isn't told `unmoved`, two kept landmarks that agree with that load's sightings. It only says that the grid seems to have moved if there's no other reason to refuse.
@@ -112,4 +116,4 @@ The proofs assume the claims of Stet's own libraries, such as its big integers a
 - That the formula for a flattened fit means 20 to 1.
 - That malformed JSON is refused, and the wording of each refusal.
 - The rest of the command: reading its operands, which method it calls, what it prints, the line after a refused reload, its exit codes and that it doesn't panic. So is that a refusal leaves the file alone, and that crashes and simultaneous runs lose nothing.
-- A script compares the command with a separate solver, on noisy reloads and refits of up to 52,000 marks, and on mistaken reloads under a tolerance. It also checks that one of 200 landmarks takes under a second.
+- A script compares the command with a separate solver, on noisy reloads, refits and undos of up to 52,000 marks, and on mistaken reloads under a tolerance. It also checks that one of 200 landmarks takes under a second.
