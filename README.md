@@ -78,26 +78,28 @@ Its limits:
 The package in revisit/ uses no files. Its `Registry` has `add`, `set_tolerance`, `reload`, `refit`, `undo`, `fit` (which stores nothing), `locate`, `locate_each`, `to_json` and `from_json`. `refit` has the same check for a move, which `unmoved: true` skips. `fit`, `reload` and `refit` keep to the tolerance unless they're given `any_miss: true`. A `Fit`'s `left_out` names the landmark that was left out, and the failure `Problem.several_suspects` lists the suspects. Start from [examples/demo.stet](examples/demo.stet), which `stet build examples/demo.stet -o tmp/demo` builds.
 
 ## What's proved
-The proofs assume the claims of Stet's own libraries, such as its big integers and JSON. "Too large" means more than a position can hold, which is about 9 million kilometers.
+These rules are proved of the library, apart from those under "The command's file". The proofs assume the claims of Stet's own libraries, such as its big integers and JSON.
+
+A *sighting* is where you say that a landmark is after a reload. It's *exact* if it has no error at all, even from rounding. "Too large" means more than a position can hold, which is about 9 million kilometers.
 
 **Keeping what you noted**
 - No method of a registry overwrites or loses a spot, a landmark or the sightings of a load that has ended. A method that refuses leaves the registry as it was.
 - Only `undo` drops a load. It drops just the current one, and changes nothing else. It's accepted just when there's a reload to take back, and no spot was noted in its load.
 - An accepted `reload` can always be undone straight away, which leaves the registry and every prediction as they were before it.
-- Unless `refit` is told `unmoved`, no method replaces the sightings of a load that has a spot by ones that agree with them, to within 5 µm, on fewer than two landmarks.
-- In any registry, even after more spots are added or it's read by `from_json`, every stored reload still fits.
+- Once a load has a spot, its sightings can only be replaced by ones that agree with them, to within 5 µm, on at least two landmarks, unless `refit` is told `unmoved`.
+- Every stored reload still has a fit, even after more spots are added or the registry is read by `from_json`. That fit needn't meet the tolerance.
 - `from_json` accepts whatever `to_json` wrote, and gives the same marks, reloads and tolerance.
-- The command writes only by creating a new file or by updating one. The registry that it encodes for an update has every mark that it read, unchanged. It has at least as many loads, except that `undo` drops the latest, and never one that has a spot. Unless the command is `refit --unmoved`, it also keeps the rule above on the sightings of a load that has a spot. Unless it has `--any-miss`, it keeps the first rule under "With a tolerance" too. Getting those bytes into the file is only tested.
 
 **Accepting and refusing**
-- With no tolerance, or with `any_miss`, nothing is left out, and `fit`, `reload` and `refit` accept sightings just when they name different landmarks, there are at least three, they aren't too straight at first or now, and their fit neither flattens nor mirrors the grid, nor gives a landmark too large a position. With or without a tolerance, `refit` also needs an earlier reload and, if its load has a spot and it isn't told `unmoved`, two kept landmarks that agree with that load's sightings. It only says that the grid seems to have moved if there's no other reason to refuse.
+- With no tolerance, or with `any_miss`, nothing is left out. Sightings then have their fit accepted just when they name three or more landmarks, each once, they aren't too straight at first or now, and the fit doesn't flatten the grid, mirror it or give a landmark too large a position.
+- `refit` also needs an earlier reload, and has to pass its check for a move, which counts only the landmarks that were kept. It only says that the grid seems to have moved if there's no other reason to refuse.
 - Too few, too straight, flattened and mirrored are each refused with their own reason, the first that applies, unless a tolerance finds fewer than four landmarks, or a suspect. A name is only called unknown or repeated if it is.
 - No accepted fit rests on landmarks that are on a line, or 20 to 1 or more along one. Those that are called too straight are at least 19.97 to 1.
 - An accepted transform never mirrors. With exact measurements and no tolerance, a mirror image is always refused, and a grid that was only turned and shifted never has its fit refused unless the landmarks were too few or too straight to begin with, or a position is too large. `refit` may still refuse that fit because the grid has moved.
 
 **With a tolerance**
-- Unless it's told `any_miss`, no method stores a new fit that rests on fewer than four landmarks, or misses one of those by more than the tolerance.
-- Sightings of different landmarks have their fit accepted just when they all meet the tolerance, or there's one suspect, to which the others' fit doesn't give too large a position. Each refusal has its own reason, and several suspects are all named, in the order given.
+- Unless it's told `any_miss`, no method stores a new fit that rests on fewer than four landmarks, or misses one of those by more than the tolerance. A miss is measured from the prediction, which is rounded to the nanometer.
+- Sightings of different landmarks are accepted just when their fit meets the tolerance, or there's a sole suspect whose predicted position isn't too large. Each refusal has its own reason, and several suspects are all named, in the order given.
 - A landmark is left out only if the whole set doesn't meet the tolerance and it's the sole suspect, and the `Fit` then names it. The transform and the stored sightings are as if it hadn't been given. Printing its name is only tested.
 - If one sighting is off by more than the tolerance, and the other four or more are exact and have an acceptable fit, no good landmark is left out. That doesn't say that the wrong one is noticed.
 - Only `set_tolerance` changes the tolerance, and it changes nothing else.
@@ -106,14 +108,24 @@ The proofs assume the claims of Stet's own libraries, such as its big integers a
 - No affine transform with rational coefficients has a smaller sum of squared misses than an accepted fit, over the landmarks that were kept.
 - An accepted fit lists every landmark that it was given, even one that's left out, with where it was seen and where the transform puts it, to the nearest nanometer. The distance between those is only tested.
 - `locate` and `locate_each` give a mark from the current load as it was noted. They take an earlier one back to the first load by the inverse of its own load's fit, and then forward by the latest fit, and round only the answer, to the nanometer. They fail only for an unknown name or too large a position.
-- `Transform.inverse` exactly undoes any transform that can be undone, which every accepted one can.
-- If the grid moved by affine maps and everything was measured exactly, a mark is found where it really is, to the nearest nanometer. That includes a spot noted after a reload. Nothing is proved about how far noisy measurements can put it from there.
+- `Transform.inverse` exactly undoes any transform that can be undone, which every accepted one can. That's before `apply` rounds a position.
+- If the grid moved by affine maps and everything was measured exactly, a mark is found where it really is, to the nearest nanometer, even if it was noted after a reload. That assumes that each move has a reload, made before anything more was noted and not taken back. Nothing is proved about how far noisy measurements can put a mark from its place.
 - A prediction depends on no reload but the latest and the one in which the spot was noted.
-- The library never panics, on any input or file, unless memory runs out.
+
+**Panics**
+- The library never panics, on any file or any value of its types, unless memory runs out. But your own call panics if it passes a blank name or square, or a tolerance that isn't above 0, so check those first with `Label.of` and `Tolerance.of`.
+
+**The command's file**
+- The command writes only by creating a new file or by updating one.
+- An update keeps every mark that was read, unchanged. Only `undo` drops a load: the latest, and never one that has a spot.
+- Unless you say `--unmoved`, a load that has a spot only gets new sightings that pass the check for a move.
+- Unless you say `--any-miss`, a new fit meets the tolerance, if there is one.
+- That covers the registry that the command sets out to save. Getting it into the file is only tested.
 
 ## What's only tested
 - The printed distance of a miss, the rotation and the scales, which are worked out in floats.
 - That the formula for a flattened fit means 20 to 1.
 - That malformed JSON is refused, and the wording of each refusal.
-- The rest of the command: reading its operands, which method it calls, what it prints, the line after a refused reload, its exit codes and that it doesn't panic. So is that a refusal leaves the file alone, and that crashes and simultaneous runs lose nothing.
+- The rest of the command: reading its operands, which method it calls, what it prints, the line after a refused reload, its exit codes and that it doesn't panic.
+- That a refusal leaves the file alone, that `reload` and then `undo` restore it, and that crashes and simultaneous runs lose nothing.
 - A script compares the command with a separate solver, on noisy reloads, refits and undos of up to 52,000 marks, and on mistaken reloads under a tolerance. It also checks that one of 200 landmarks takes under a second.
