@@ -56,6 +56,19 @@ fn with_tolerance(scene: fn()) {
   )
 }
 
+// Runs a scene on a machine where `grid` has four corners and a spot, and then these commands.
+fn with_corners(commands: [Str], scene: fn()) {
+  start: List<Str> = [
+    "landmark tear A1 0 0",
+    "landmark dust A9 800 0",
+    "landmark crack J1 0 800",
+    "landmark fold J9 800 800",
+    "spot cell D3 250 310.5",
+  ]
+
+  with_commands(start + commands, scene)
+}
+
 // Runs a scene on a machine where these commands have been run on a new `grid`.
 fn with_commands(commands: [Str], scene: fn()) {
   scenarios.run(main, autostart: false, files: [("grid", Registry.new().to_json())], () => {
@@ -482,6 +495,15 @@ test "a landmark that mirrors the whole set is left out" with scenarios {
       "fold          5.000",
       "Left out of the fit: hole",
     ])
+  })
+}
+
+const mirrored = "the landmarks imply a mirror image: did the grid go in upside down?"
+
+test "an upside-down grid is refused, though it fits without one landmark" with scenarios {
+  sightings = "tear=0,0 dust=800,0 hole=200,0 pit=400,42.5 crack=0,-800"
+  with_corners(["landmark hole A3 200 0", "landmark pit A5 400 42.5", "tolerance 5"], () => {
+    expect_failure("grid reload {sightings}", 1, "refused: {mirrored}\n{still_in(1)}")
   })
 }
 
