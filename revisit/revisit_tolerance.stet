@@ -101,6 +101,15 @@ fn leave_out(sightings: [Sighting], name: Label?) -> List<Sighting> {
   sightings.filter(sighting => sighting.name != unwanted)
 }
 
+// Sightings that are refused as a mirror image with no tolerance are never accepted under one, and
+// four or more get that same refusal.
+pub proof fn a_tolerance_accepts_no_mirror_image(registry: Registry, sightings: [Sighting]) {
+  require registry.fit(sightings, any_miss: true) fails Refusal.mirrored
+
+  claim not (registry.fit(sightings) succeeds)
+  claim if sightings.size >= 4 { registry.fit(sightings) fails Refusal.mirrored }
+}
+
 // Without the landmark that was left out, the others are all kept, and have the same fit.
 pub proof fn left_out_is_as_if_not_given(registry: Registry, sightings: [Sighting]) {
   claim if registry.fit(sightings) returns fit {
