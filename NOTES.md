@@ -6,7 +6,7 @@
 ## Rules that must always hold
 1. A position that I noted for a spot or a landmark is never overwritten or lost.
 2. A refusal leaves everything stored as it was.
-3. A fit is refused, with the reason, if the landmarks that it would rest on are too few, lie on or near one line, or imply a mirror image. Good landmarks aren't refused, except to keep rules 7 to 9.
+3. A fit is refused, with the reason, if the landmarks that it would rest on are too few, lie on or near one line, or imply a mirror image. Good landmarks aren't refused, except to keep rules 7 to 9 and 12.
 4. An accepted fit is the least-squares one: no affine transform misses the landmarks that it rests on by less.
 5. Errors don't pile up. Where a spot is predicted doesn't depend on the reloads between the one in which I noted it and the latest.
 6. Each accepted fit tells me how far every landmark that I gave it misses, even one that's left out.
@@ -15,6 +15,7 @@
 9. A landmark is left out only if it's the sole suspect, and I'm always told. What's stored is then just as if I hadn't given it.
 10. Changing the tolerance never alters or rejects a fit that's already stored.
 11. An accepted `reload`, followed straight away by `undo`, leaves everything stored, and every prediction, just as it was before that reload.
+12. Sightings that are refused as a mirror image with no tolerance are never accepted under one.
 
 ## Other rules
 - Spots and landmarks share one set of names, which are compared exactly. A name or a grid square is any text that isn't blank, and a square is only a label.

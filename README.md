@@ -63,7 +63,8 @@ It exits with 1 for a refusal, with 2 for a bad command line or file, and with 3
     Left out of the fit: fold
 
 - `reload` and `refit` then need at least four landmarks, and a fit that misses none of them by more than D. The distance is compared before it's rounded, and exactly D is within.
-- If five or more have no such fit, even because they're too straight, flattened or mirrored, each is left out in turn. One is a *suspect* if the others have such a fit, and it misses that one by more than D.
+- If they imply a mirror image, they're refused as one, just as with no tolerance, even if leaving one out would mend that.
+- If five or more have no such fit for another reason, even because they're too straight or flattened, each is left out in turn. One is a *suspect* if the others have such a fit, and it misses that one by more than D.
 - A sole suspect is left out, and its sighting isn't stored. It's still a landmark, which `locate` predicts and later fits may use. With several suspects or none, the fit is refused.
 - A refit's check for a move comes last, and counts only the landmarks that were kept.
 - `--any-miss` makes one `reload` or `refit` ignore the tolerance, as when only three landmarks survive. It skips no other check, and `--unmoved` doesn't skip this one.
@@ -72,6 +73,7 @@ Its limits:
 - Only one landmark is ever left out.
 - An error can go unnoticed in a landmark that the others barely check, such as one that's far from them, or the only one off their line. The fit bends to meet it.
 - The sole suspect can be a good landmark, as when two others are wrong in ways that agree, or the good ones alone are too straight.
+- A sighting that's so far off that it mirrors the whole set isn't left out or named. And an upside-down grid can still pass, if wrong sightings keep the whole set from looking like a mirror image.
 - The search for suspects takes about 0.1 s for 200 landmarks, and grows with the square of their number.
 
 ## The library
@@ -93,13 +95,14 @@ A *sighting* is where you say that a landmark is after a reload. It's *exact* if
 **Accepting and refusing**
 - With no tolerance, or with `any_miss`, nothing is left out. Sightings then have their fit accepted just when they name three or more landmarks, each once, they aren't too straight at first or now, and the fit doesn't flatten the grid, mirror it or give a landmark too large a position.
 - `refit` also needs an earlier reload, and has to pass its check for a move, which counts only the landmarks that were kept. It only says that the grid seems to have moved if there's no other reason to refuse.
-- Too few, too straight, flattened and mirrored are each refused with their own reason, the first that applies, unless a tolerance finds fewer than four landmarks, or a suspect. A name is only called unknown or repeated if it is.
+- Too few, too straight, flattened and mirrored are each refused with their own reason, the first that applies, unless a tolerance finds fewer than four landmarks, or a suspect in a set that's too straight or flattened. A name is only called unknown or repeated if it is.
 - No accepted fit rests on landmarks that are on a line, or 20 to 1 or more along one. Those that are called too straight are at least 19.97 to 1.
 - An accepted transform never mirrors. With exact measurements and no tolerance, a mirror image is always refused, and a grid that was only turned and shifted never has its fit refused unless the landmarks were too few or too straight to begin with, or a position is too large. `refit` may still refuse that fit because the grid has moved.
 
 **With a tolerance**
 - Unless it's told `any_miss`, no method stores a new fit that rests on fewer than four landmarks, or misses one of those by more than the tolerance. A miss is measured from the prediction, which is rounded to the nanometer.
-- Sightings of different landmarks are accepted just when their fit meets the tolerance, or there's a sole suspect whose predicted position isn't too large. Each refusal has its own reason, and several suspects are all named, in the order given.
+- Sightings that are refused as a mirror image with no tolerance are never accepted under one, and four or more get that same refusal.
+- Other sightings of different landmarks are accepted just when their fit meets the tolerance, or there's a sole suspect whose predicted position isn't too large. Each refusal has its own reason, and several suspects are all named, in the order given.
 - A landmark is left out only if the whole set doesn't meet the tolerance and it's the sole suspect, and the `Fit` then names it. The transform and the stored sightings are as if it hadn't been given. Printing its name is only tested.
 - If one sighting is off by more than the tolerance, and the other four or more are exact and have an acceptable fit, no good landmark is left out. That doesn't say that the wrong one is noticed.
 - Only `set_tolerance` changes the tolerance, and it changes nothing else.

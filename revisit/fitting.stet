@@ -93,6 +93,15 @@ pub spec fn are_good(pairs: [Pair]) -> Bool {
     and best_fit(pairs).area() > 0
 }
 
+// Whether the first reason to refuse these landmarks is that they imply a mirror image.
+pub spec fn is_mirrored(pairs: [Pair]) -> Bool {
+  pairs.size >= 3
+    and not is_straight(pairs, :original_x, :original_y)
+    and not is_straight(pairs, :seen_x, :seen_y)
+    and not is_flat(best_fit(pairs))
+    and best_fit(pairs).area() < 0
+}
+
 spec fn is_straight(pairs: [Pair], x: Column, y: Column) -> Bool {
   is_twenty_to_one(exact_scatter(pairs, x, x) + exact_scatter(pairs, y, y), spread(pairs, x, y))
 }

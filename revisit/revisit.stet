@@ -296,6 +296,11 @@ pub fn Registry.fit(self, sightings: [Sighting], any_miss: Bool = false) -> Fit
         and (sightings.size < 4 or suspects_of(@marks, sightings, tolerance).size > 0))
   }
 
+  claim (fails Refusal.mirrored)
+    == (are_distinct_landmarks(@marks, sightings)
+      and fitting.is_mirrored(pairs_of(@marks, sightings))
+      and (@tolerance is none or any_miss or sightings.size >= 4))
+
   claim if @tolerance is some(tolerance) and not any_miss {
     if fit_within(@marks, sightings, tolerance) fails reason { fails reason }
   }

@@ -280,6 +280,14 @@ test "a wrong landmark is named, and what's stored is as if it weren't given" (p
   sightings[wrong].position.x += error
 
   var grid = copy start, expected = copy start
+
+  // The larger error can mirror the whole set.
+  if error == -10_000 and start.fit(sightings, any_miss: true) fails Refusal.mirrored {
+    expect grid.reload(sightings) fails Refusal.mirrored
+    expect grid == start
+    return
+  }
+
   fit = grid.reload(sightings)
   expect fit.left_out == sightings[wrong].name
   expect fit.misses[wrong].seen.x - fit.misses[wrong].predicted.x == error
@@ -296,6 +304,15 @@ test "several suspects are named, though a refit with no reload is refused first
   expect grid.reload(sightings) fails Problem.several_suspects(["0", "3"])
   expect grid.refit(sightings[..each(3, 5)]) fails Problem.never_reloaded
   expect grid == start
+}
+
+test "a mirror image is refused as one, though it has several suspects" {
+  (grid, good) =
+    tolerant([point(0, 200), point(400, 100), point(0, 0), point(0, 300), point(200, 0)])
+  var sightings = good
+  sightings[4].position = point(500, 700)
+  expect find_suspects(grid.marks, sightings, 5) == ["1", "4"]
+  expect grid.fit(sightings) fails Refusal.mirrored
 }
 
 test "nothing is left out of a fit that meets the tolerance, even if the others barely check it" {

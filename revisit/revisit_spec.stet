@@ -31,7 +31,8 @@ pub spec fn meets_tolerance(
   }
 }
 
-// Whether there's just one suspect, and the fit to the others gives every landmark a position.
+// Whether the whole set isn't a mirror image, there's just one suspect, and the fit to the others
+// gives every landmark a position.
 spec fn can_leave_one_out(
   marks: Map<Label, Mark>,
   sightings: [Sighting],
@@ -39,6 +40,7 @@ spec fn can_leave_one_out(
 ) -> Bool {
   suspects = suspects_of(marks, sightings, tolerance)
   are_distinct_landmarks(marks, sightings)
+    and not fitting.is_mirrored(pairs_of(marks, sightings))
     and suspects.size == 1
     and every pair in pairs_of(marks, sightings) {
       fit_of(marks, without(sightings, suspects[0])).image(pair.original) is not none

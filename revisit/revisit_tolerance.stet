@@ -25,6 +25,8 @@ fn fit_within(marks: Map<Label, Mark>, sightings: [Sighting], tolerance: Toleran
     fails Problem.too_few_to_check(sightings.size)
   } else if meets_tolerance(marks, sightings, tolerance) {
     succeeds
+  } else if fitting.is_mirrored(pairs_of(marks, sightings)) {
+    fails Refusal.mirrored
   } else if names.size > 1 {
     fails Problem.several_suspects(given) and given == names
   } else if names.size == 1 {
@@ -40,6 +42,11 @@ fn fit_within(marks: Map<Label, Mark>, sightings: [Sighting], tolerance: Toleran
   pairs = pair_up(marks, sightings)
   if pairs.size < fewest_to_check { fail Problem.too_few_to_check(pairs.size) }
   if close_fit(marks, sightings, tolerance) is some(fit) { return fit }
+
+  // If the grid is upside down, the suspect may be the one landmark that shows it.
+  _ = fitting.fit(pairs) catch refusal {
+    if refusal is :mirrored { fail refusal }
+  }
 
   suspects = find_suspects(marks, sightings, tolerance)
   if suspects.size > 1 { fail Problem.several_suspects(suspects) }

@@ -481,24 +481,38 @@ test "a landmark that's one square off is left out, and is still a landmark" wit
   })
 }
 
-test "a landmark that mirrors the whole set is left out" with scenarios {
-  sightings = "hole=300,-11000 tear=5,0 dust=795,0 crack=-5,800 fold=805,800"
+test "a landmark that puts the whole set in line is left out" with scenarios {
+  sightings = "hole=300,110000 fold=805,800 tear=5,0 dust=795,0 crack=-5,800"
   with_tolerance(() => {
-    expect run_command("grid reload --any-miss {sightings}").stderr.contains("mirror image")
+    expect run_command("grid reload --any-miss {sightings}").stderr.contains("new positions lie")
     expect run_command("grid reload {sightings}") == printed([
       "load 3: rotated 0.00 degrees, scaled by 1.0000 to 1.0000",
-      "landmark       miss",
-      "hole      12100.000",
-      "tear          5.000",
-      "dust          5.000",
-      "crack         5.000",
-      "fold          5.000",
+      "landmark        miss",
+      "hole      108900.000",
+      "fold           5.000",
+      "tear           5.000",
+      "dust           5.000",
+      "crack          5.000",
       "Left out of the fit: hole",
     ])
   })
 }
 
+test "a landmark that flattens the whole set is left out" with scenarios {
+  sightings = "hole=300,-740 tear=0,0 dust=800,0 crack=0,800 fold=800,800"
+  with_tolerance(() => {
+    expect run_command("grid reload --any-miss {sightings}").stderr.contains("flatten")
+    expect run_command("grid reload {sightings}").stdout.ends_with("\nLeft out of the fit: hole\n")
+  })
+}
+
 const mirrored = "the landmarks imply a mirror image: did the grid go in upside down?"
+
+test "a landmark that mirrors the whole set isn't left out" with scenarios {
+  command = each("reload", "refit", "refit --unmoved", "reload --any-miss")
+  sightings = "hole=300,-11000 tear=5,0 dust=795,0 crack=-5,800 fold=805,800"
+  with_tolerance(() => expect_refusal(command, sightings, mirrored))
+}
 
 test "an upside-down grid is refused, though it fits without one landmark" with scenarios {
   sightings = "tear=0,0 dust=800,0 hole=200,0 pit=400,42.5 crack=0,-800"

@@ -178,6 +178,8 @@ def tolerant_fit(landmarks, seen, tolerance):
     reason, misses = plain_fit(landmarks, seen, seen)
     if not reason and max(misses.values()) <= tolerance ** 2:
         return None, misses, []
+    if reason and "mirror image" in reason:
+        return reason, None, None
 
     suspects = {}
     for name in seen if len(seen) >= 5 else []:
