@@ -521,6 +521,16 @@ test "an upside-down grid is refused, though it fits without one landmark" with 
   })
 }
 
+const stretched =
+  "this fit stretches or shrinks the grid by more than 2%: check the sightings, or use --any-miss"
+
+test "a fit that stretches the grid to meet a wrong sighting is refused" with scenarios {
+  sightings = "tear=0,0 dust=800,0 pit=400,50 crack=85,800"
+  with_corners(["landmark pit A5 400 50", "tolerance 5"], () => {
+    expect_failure("grid reload {sightings}", 1, "refused: {stretched}\n{still_in(1)}")
+  })
+}
+
 test "a landmark that's left out doesn't show that the grid stayed" with scenarios {
   sightings = "tear=100,50 dust=100,850 crack=-700,50 fold=-700,850 hole=400,1150"
   with_tolerance(() => {
