@@ -7,7 +7,7 @@ must not panic
 part revisit_spec, revisit_tolerance
 
 import json { Json }
-import ./fitting { Pair, are_good, best_fit, is_least_squares, moved_by }
+import ./fitting { Pair, are_good, best_fit, is_least_squares, keeps_lengths, moved_by }
 import ./geometry { Affine, Place }
 
 pub type Microns = geometry.Microns
@@ -101,8 +101,9 @@ pub type Registry {
   // fewer than two landmarks. `refit` claims the same, unless it's told that the grid hasn't moved.
   claim every method except [refit] { keeps_spots_anchored(old self, self) }
 
-  // A new fit rests on four or more landmarks, and misses none by more than the tolerance. `reload`
-  // and `refit` claim the same, unless they're told `any_miss`.
+  // Under a tolerance, a new fit rests on four or more landmarks, misses none by more than that,
+  // and changes no length by more than 2%. `reload` and `refit` claim the same, unless they're told
+  // `any_miss`.
   claim every method except [reload, refit] { new_fits_meet_tolerance(old self, self) }
   claim every method except [set_tolerance] { @tolerance == old @tolerance }
 

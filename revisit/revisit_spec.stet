@@ -142,11 +142,14 @@ pub spec fn keeps_spots_anchored(was: Registry, now: Registry) -> Bool {
   }
 }
 
-// Whether each load's sightings are either those that it had, or meet the tolerance that held.
+// Whether each load's sightings are either those that it had, or meet the tolerance that held with
+// a fit that keeps the grid's size and shape.
 pub spec fn new_fits_meet_tolerance(was: Registry, now: Registry) -> Bool {
   tolerance = was.tolerance else return true
   every at, sightings in now.reloads {
-    was.reloads.get(at) == sightings or meets_tolerance(now.marks, sightings, tolerance)
+    was.reloads.get(at) == sightings
+      or (meets_tolerance(now.marks, sightings, tolerance)
+        and keeps_lengths(fit_of(now.marks, sightings)))
   }
 }
 
