@@ -6,7 +6,7 @@
 ## Rules that must always hold
 1. A position that I noted for a spot or a landmark is never overwritten or lost.
 2. A refusal leaves everything stored as it was.
-3. A fit is refused, with the reason, if the landmarks that it would rest on are too few, lie on or near one line, or imply a mirror image. Good landmarks aren't refused, except to keep rules 7 to 9 and 12.
+3. A fit is refused, with the reason, if the landmarks that it would rest on are too few, lie on or near one line, or imply a mirror image. Good landmarks aren't refused, except to keep rules 7 to 9, 12 and 13.
 4. An accepted fit is the least-squares one: no affine transform misses the landmarks that it rests on by less.
 5. Errors don't pile up. Where a spot is predicted doesn't depend on the reloads between the one in which I noted it and the latest.
 6. Each accepted fit tells me how far every landmark that I gave it misses, even one that's left out.
@@ -16,6 +16,7 @@
 10. Changing the tolerance never alters or rejects a fit that's already stored.
 11. An accepted `reload`, followed straight away by `undo`, leaves everything stored, and every prediction, just as it was before that reload.
 12. Sightings that are refused as a mirror image with no tolerance are never accepted under one.
+13. Under a tolerance, unless I say `--any-miss`, no newly accepted fit stretches or shrinks the grid by more than 2% in any direction.
 
 ## Other rules
 - Spots and landmarks share one set of names, which are compared exactly. A name or a grid square is any text that isn't blank, and a square is only a label.
@@ -23,9 +24,9 @@
 - A spot may be added after a reload, and a landmark may not.
 - The sightings of a load that has ended can't be changed, even if one was mistyped, unless `undo` makes it the current load again.
 - `undo` is refused if a spot was noted in the current load, to keep rule 1, and names the first such spot. Spots from earlier loads don't stop it.
-- The fit that `undo` goes back to isn't a new one, so it needn't meet the tolerance (rule 10).
+- The fit that `undo` goes back to isn't a new one, so it needn't meet the tolerance, or the limit on its scales (rule 10).
 - Each refit is compared with the sightings that it replaces, and not with the load's first ones, so several moves of 5 µm or less can add up.
-- A doubtful fit is accepted, with its misses reported. That goes for a scale far from 1, landmarks that are bunched together and, unless a tolerance applies, large misses.
+- A doubtful fit is accepted, with its misses reported. That goes for landmarks that are bunched together and, unless a tolerance applies, large misses or a scale far from 1.
 - If the fit to the others gives a landmark a position that's too large to represent, that counts as missing it by more than the tolerance. If it's the sole suspect, the fit is refused for that position, since rule 6 needs its miss.
 - `locate` is refused if a prediction that it was asked for is too large to represent. With no names, it's asked for all of them.
 - A position with a digit beyond the third decimal place is refused, and not rounded, since it may be in the wrong unit.

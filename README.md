@@ -66,18 +66,20 @@ It exits with 1 for a refusal, with 2 for a bad command line or file, and with 3
 - If they imply a mirror image, they're refused as one, just as with no tolerance, even if leaving one out would mend that.
 - If five or more have no such fit for another reason, even because they're too straight or flattened, each is left out in turn. One is a *suspect* if the others have such a fit, and it misses that one by more than D.
 - A sole suspect is left out, and its sighting isn't stored. It's still a landmark, which `locate` predicts and later fits may use. With several suspects or none, the fit is refused.
+- The fit that's left must have both of its scales from 0.98 to 1.02, ends included, before they're rounded. Otherwise it's refused, as "this fit stretches or shrinks the grid by more than 2%". That plays no part in finding suspects.
 - A refit's check for a move comes last, and counts only the landmarks that were kept.
-- `--any-miss` makes one `reload` or `refit` ignore the tolerance, as when only three landmarks survive. It skips no other check, and `--unmoved` doesn't skip this one.
+- `--any-miss` makes one `reload` or `refit` ignore the tolerance and the limit on its scales, as when only three landmarks survive. It skips no other check, and `--unmoved` skips neither of these.
 
 Its limits:
 - Only one landmark is ever left out.
-- An error can go unnoticed in a landmark that the others barely check, such as one that's far from them, or the only one off their line. The fit bends to meet it.
+- An error can still pass, most easily with only four landmarks, so sight six or more if you can. The fit bends to meet a landmark that the others barely check, such as one that's far from them, or the only one off their line. That's only noticed if it changes a scale by more than 2%, and 2% is 20 µm in every millimeter. An error that shears the grid can be twice that.
+- A grid or a stage whose scale has really changed by more than 2% since the first load needs `--any-miss`.
 - The sole suspect can be a good landmark, as when two others are wrong in ways that agree, or the good ones alone are too straight.
 - A sighting that's so far off that it mirrors the whole set isn't left out or named. And an upside-down grid can still pass, if wrong sightings keep the whole set from looking like a mirror image.
 - The search for suspects takes about 0.1 s for 200 landmarks, and grows with the square of their number.
 
 ## The library
-The package in revisit/ uses no files. Its `Registry` has `add`, `set_tolerance`, `reload`, `refit`, `undo`, `fit` (which stores nothing), `locate`, `locate_each`, `to_json` and `from_json`. `refit` has the same check for a move, which `unmoved: true` skips. `fit`, `reload` and `refit` keep to the tolerance unless they're given `any_miss: true`. A `Fit`'s `left_out` names the landmark that was left out, and the failure `Problem.several_suspects` lists the suspects. Start from [examples/demo.stet](examples/demo.stet), which `stet build examples/demo.stet -o tmp/demo` builds.
+The package in revisit/ uses no files. Its `Registry` has `add`, `set_tolerance`, `reload`, `refit`, `undo`, `fit` (which stores nothing), `locate`, `locate_each`, `to_json` and `from_json`. `refit` has the same check for a move, which `unmoved: true` skips. `fit`, `reload` and `refit` keep to the tolerance unless they're given `any_miss: true`. Under one, they fail with `Refusal.mirrored` for a mirror image, and `Problem.stretched` for a scale that's more than 2% from 1. A `Fit`'s `left_out` names the landmark that was left out, and the failure `Problem.several_suspects` lists the suspects. Start from [examples/demo.stet](examples/demo.stet), which `stet build examples/demo.stet -o tmp/demo` builds.
 
 ## What's proved
 These rules are proved of the library, apart from those under "The command's file". The proofs assume the claims of Stet's own libraries, such as its big integers and JSON.
@@ -100,9 +102,9 @@ A *sighting* is where you say that a landmark is after a reload. It's *exact* if
 - An accepted transform never mirrors. With exact measurements and no tolerance, a mirror image is always refused, and a grid that was only turned and shifted never has its fit refused unless the landmarks were too few or too straight to begin with, or a position is too large. `refit` may still refuse that fit because the grid has moved.
 
 **With a tolerance**
-- Unless it's told `any_miss`, no method stores a new fit that rests on fewer than four landmarks, or misses one of those by more than the tolerance. A miss is measured from the prediction, which is rounded to the nanometer.
+- Unless it's told `any_miss`, no method stores a new fit that rests on fewer than four landmarks, misses one of those by more than the tolerance, or makes a length in any direction more than 2% longer or shorter. A miss is measured from the prediction, which is rounded to the nanometer.
 - Sightings that are refused as a mirror image with no tolerance are never accepted under one, and four or more get that same refusal.
-- Other sightings of different landmarks are accepted just when their fit meets the tolerance, or there's a sole suspect whose predicted position isn't too large. Each refusal has its own reason, and several suspects are all named, in the order given.
+- Other sightings of different landmarks are accepted just when their fit meets the tolerance, or there's a sole suspect whose predicted position isn't too large, and in either case the fit to those kept changes no length by more than 2%. Each refusal has its own reason, of which the 2% comes last, and several suspects are all named, in the order given.
 - A landmark is left out only if the whole set doesn't meet the tolerance and it's the sole suspect, and the `Fit` then names it. The transform and the stored sightings are as if it hadn't been given. Printing its name is only tested.
 - If one sighting is off by more than the tolerance, and the other four or more are exact and have an acceptable fit, no good landmark is left out. That doesn't say that the wrong one is noticed.
 - Only `set_tolerance` changes the tolerance, and it changes nothing else.
@@ -122,7 +124,7 @@ A *sighting* is where you say that a landmark is after a reload. It's *exact* if
 - The command writes only by creating a new file or by updating one.
 - An update keeps every mark that was read, unchanged. Only `undo` drops a load: the latest, and never one that has a spot.
 - Unless you say `--unmoved`, a load that has a spot only gets new sightings that pass the check for a move.
-- Unless you say `--any-miss`, a new fit meets the tolerance, if there is one.
+- Under a tolerance, unless you say `--any-miss`, a new fit meets it and changes no length by more than 2%.
 - That covers the registry that the command sets out to save. Getting it into the file is only tested.
 
 ## What's only tested

@@ -51,6 +51,7 @@ pub type Problem =
   | needs_a_fifth(Tolerance)
   | no_suspect(Tolerance)
   | several_suspects(List<Label>)
+  | stretched
 
 pub Problem is Shown {
   fn text(self) -> Text {
@@ -70,6 +71,7 @@ pub Problem is Shown {
         "the misses are over {tolerance}, and it takes a fifth landmark to tell which is wrong"
       :no_suspect(tolerance) => "the misses are over {tolerance}, and no one landmark explains it"
       :several_suspects(names) => "can't tell which landmark is wrong: {names.join(", ")}"
+      :stretched => "this fit stretches or shrinks the grid by more than 2%: check the sightings, or use --any-miss"
     }
   }
 }
@@ -265,7 +267,8 @@ fn two_agree(was: [Sighting], now: [Sighting]) -> Bool {
 
 // Fits the sightings to the landmarks' original positions, and stores nothing. The fit has to meet
 // the tolerance, if there is one, unless `any_miss` says to ignore it. If it doesn't, and just one
-// landmark explains why, that one is left out.
+// landmark explains why, that one is left out. Under a tolerance, the fit also mustn't stretch or
+// shrink the grid by more than 2%.
 pub fn Registry.fit(self, sightings: [Sighting], any_miss: Bool = false) -> Fit
     fails Problem | Refusal {
   claim succeeds == @accepts(sightings, any_miss)
@@ -283,6 +286,7 @@ pub fn Registry.fit(self, sightings: [Sighting], any_miss: Bool = false) -> Fit
     if @tolerance is some(tolerance) and not any_miss {
       meets_tolerance(@marks, without(sightings, result.left_out), tolerance)
         and result.left_out == sole_suspect(@marks, sightings, tolerance)
+        and keeps_lengths(result.transform.exact())
     } else {
       result.left_out is none
     }
@@ -298,19 +302,36 @@ pub fn Registry.fit(self, sightings: [Sighting], any_miss: Bool = false) -> Fit
   }
 
   claim (fails Refusal.mirrored)
-    == (are_distinct_landmarks(@marks, sightings)
-      and fitting.is_mirrored(pairs_of(@marks, sightings))
+    == (is_mirror_image(@marks, sightings)
       and (@tolerance is none or any_miss or sightings.size >= 4))
 
+  // The scales are judged last, and play no part in finding suspects.
   claim if @tolerance is some(tolerance) and not any_miss {
-    if fit_within(@marks, sightings, tolerance) fails reason { fails reason }
+    if fit_within(@marks, sightings, tolerance) fails reason {
+      fails reason
+    } else if fails {
+      fails Problem.stretched
+    }
   }
 
   if @tolerance is some(tolerance) and not any_miss {
-    fit_within(@marks, sightings, tolerance)
+    fit = fit_within(@marks, sightings, tolerance)
+    if not fitting.has_plausible_scales(fit.transform) { fail Problem.stretched }
+    proof every_miss_is_measured(self, sightings, fit)
+    fit
   } else {
-    fit_landmarks(@marks, sightings)
+    fit = fit_landmarks(@marks, sightings)
+    proof every_miss_is_measured(self, sightings, fit)
+    fit
   }
+}
+
+proof fn every_miss_is_measured(registry: Registry, sightings: [Sighting], fit: Fit) {
+  require are_distinct_landmarks(registry.marks, sightings)
+  require fit.transform.denominator.value() > 0
+  require measure_misses(registry.marks, sightings, fit.transform) returns misses
+    and misses == fit.misses
+  claim registry.reports_every_miss(sightings, fit)
 }
 
 fn fit_landmarks(marks: Map<Label, Mark>, sightings: [Sighting]) -> Fit fails Problem | Refusal {
@@ -320,6 +341,13 @@ fn fit_landmarks(marks: Map<Label, Mark>, sightings: [Sighting]) -> Fit fails Pr
       and result.misses == measure_misses(marks, sightings, result.transform)
       and result.left_out is none
   }
+
+  claim if succeeds {
+    result.transform.exact() == fit_of(marks, sightings)
+      and is_least_squares(result.transform, pairs_of(marks, sightings))
+  }
+
+  claim (fails Refusal.mirrored) == is_mirror_image(marks, sightings)
 
   transform = fitting.fit(pair_up(marks, sightings))
   Fit { transform, misses: measure_misses(marks, sightings, transform) }

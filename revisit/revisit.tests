@@ -322,6 +322,22 @@ test "nothing is left out of a fit that meets the tolerance, even if the others 
   expect grid.fit(sightings).left_out is none
 }
 
+test "the scales play no part in finding suspects" {
+  // Without "2", the others fit as they were. Without "3", they fit with a stretch of 5%.
+  (grid, good) = tolerant(corners() + [point(400, 0)])
+  var sightings = good
+  sightings[2].position.x += 85
+  expect grid.fit(sightings) fails Problem.several_suspects(["2", "3"])
+
+  // Nor is a landmark left out to mend the scales of a fit that meets the tolerance.
+  (bent, exact) =
+    tolerant([point(0, 0), point(800, 0), point(400, 45), point(200, 0), point(0, 800)])
+  sightings = exact
+  sightings[4].position.x += 85
+  expect bent.fit(sightings[..4]).left_out is none
+  expect bent.fit(sightings) fails Problem.stretched
+}
+
 test "a sole suspect is refused if its miss can't be reported" {
   (grid, _) = tolerant(corners() + [point(Microns.units(Int.max_value()), 0)])
   seen = corners().map(at => point(at.x + 1, at.y)) + [point(400, 400)]

@@ -14,7 +14,10 @@ spec fn has_a_load(mark: Mark, reload_count: Int) -> Bool {
 // Whether these sightings should be accepted as a new fit.
 pub spec fn Registry.accepts(self, sightings: [Sighting], any_miss: Bool) -> Bool {
   if @tolerance is some(tolerance) and not any_miss {
-    meets_tolerance(@marks, sightings, tolerance) or can_leave_one_out(@marks, sightings, tolerance)
+    kept = without(sightings, sole_suspect(@marks, sightings, tolerance))
+    (meets_tolerance(@marks, sightings, tolerance)
+        or can_leave_one_out(@marks, sightings, tolerance))
+      and keeps_lengths(fit_of(@marks, kept))
   } else {
     can_fit(@marks, sightings)
   }
@@ -110,6 +113,11 @@ pub spec fn can_fit(marks: Map<Label, Mark>, sightings: [Sighting]) -> Bool {
   are_distinct_landmarks(marks, sightings)
     and are_good(pairs)
     and every pair in pairs { best_fit(pairs).image(pair.original) is not none }
+}
+
+// Whether the first reason to refuse these sightings is that they imply a mirror image.
+pub spec fn is_mirror_image(marks: Map<Label, Mark>, sightings: [Sighting]) -> Bool {
+  are_distinct_landmarks(marks, sightings) and fitting.is_mirrored(pairs_of(marks, sightings))
 }
 
 spec fn are_distinct_landmarks(marks: Map<Label, Mark>, sightings: [Sighting]) -> Bool {

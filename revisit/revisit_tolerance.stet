@@ -16,6 +16,12 @@ fn fit_within(marks: Map<Label, Mark>, sightings: [Sighting], tolerance: Toleran
   }
 
   claim if succeeds { result.left_out == sole_suspect(marks, sightings, tolerance) }
+  claim if succeeds {
+    result.transform.exact() == fit_of(marks, without(sightings, result.left_out))
+      and is_least_squares(result.transform, pairs_of(marks, without(sightings, result.left_out)))
+  }
+
+  claim (fails Refusal.mirrored) == (is_mirror_image(marks, sightings) and sightings.size >= 4)
 
   // A refusal gives the first reason that applies.
   spec names = suspects_of(marks, sightings, tolerance)

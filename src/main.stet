@@ -104,7 +104,7 @@ fn run(file: Path, command: Command) -> Text {
         })
   }
 
-  // Only `--any-miss` lets a command store a fit that doesn't meet the tolerance.
+  // Only `--any-miss` lets a command store a fit that doesn't meet the tolerance and its 2% limit.
   claim before encode(now) {
     command is :new
       or (command is :reload(found) | :refit(found, _) and found.any_miss)

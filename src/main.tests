@@ -531,6 +531,52 @@ test "a fit that stretches the grid to meet a wrong sighting is refused" with sc
   })
 }
 
+test "scales of exactly 0.98 and 1.02 are accepted" with scenarios {
+  with_tolerance(() => {
+    expect run_command("grid reload tear=0,0 dust=0,816 crack=-784,0 fold=-784,816") == printed([
+      "load 3: rotated 90.00 degrees, scaled by 0.9800 to 1.0200",
+      "landmark   miss",
+      "tear      0.000",
+      "dust      0.000",
+      "crack     0.000",
+      "fold      0.000",
+    ])
+  })
+}
+
+test "a scale beyond those is refused, ahead of the check for a move" with scenarios {
+  command = each("reload", "refit", "refit --unmoved")
+  sightings = each(
+    // These scales would be printed as 1.0200 and 0.9800.
+    "tear=0,0 dust=0,816.001 crack=-800,0 fold=-800,816.001",
+    "tear=0,0 dust=0,800 crack=-783.999,0 fold=-783.999,800",
+    // Here hole is the sole suspect.
+    "tear=0,0 dust=0,816.001 crack=-800,0 fold=-800,816.001 hole=-1100,900",
+    // This stretches the diagonals, and hardly changes a side.
+    "tear=0,0 dust=800,17 crack=17,800 fold=817,817",
+    // This was typed in millimeters.
+    "tear=0,0 dust=0.8,0 crack=0,0.8 fold=0.8,0.8",
+  )
+
+  with_tolerance(() => expect_refusal(command, sightings, stretched))
+}
+
+test "--any-miss accepts a stretched fit, which stays usable under the tolerance" with scenarios {
+  sightings = "tear=0,0 dust=0,840 crack=-800,0 fold=-800,840"
+  with_corners(["tolerance 5", "reload tear=0,0 dust=0,816 crack=-784,0 fold=-784,816"], () => {
+    expect run_command("grid refit --any-miss {sightings}") == printed([
+      "load 2: rotated 90.00 degrees, scaled by 1.0000 to 1.0500",
+      "landmark   miss",
+      "tear      0.000",
+      "dust      0.000",
+      "crack     0.000",
+      "fold      0.000",
+    ])
+    expect run_command("grid locate cell")
+      == printed(["name  kind  square         x        y", "cell  spot  D3      -310.500  262.500"])
+  })
+}
+
 test "a landmark that's left out doesn't show that the grid stayed" with scenarios {
   sightings = "tear=100,50 dust=100,850 crack=-700,50 fold=-700,850 hole=400,1150"
   with_tolerance(() => {

@@ -7,9 +7,11 @@ import os
 import random
 import subprocess
 import time
+from decimal import Decimal, getcontext
 from fractions import Fraction
 from statistics import covariance
 
+getcontext().prec = 60
 random.seed(1)
 refit_noise = random.Random(2)
 
@@ -197,6 +199,17 @@ def tolerant_fit(landmarks, seen, tolerance):
     return reason or f"the misses are over {tolerance / 1000:.3f}, and {why}", None, None
 
 
+def has_plausible_scales(landmarks, seen, kept):
+    """Compares the scales of the fit to those kept with 0.98 and 1.02, to 60 digits."""
+    originals, targets = [landmarks[name] for name in kept], [seen[name] for name in kept]
+    (a, b, _), (c, d, _) = (solve(originals, column) for column in zip(*targets))
+    rotating, reflecting = (
+        (Decimal(square.numerator) / square.denominator).sqrt() / 2
+        for square in [(a + d) ** 2 + (c - b) ** 2, (a - d) ** 2 + (c + b) ** 2]
+    )
+    return Decimal("0.98") <= rotating - reflecting and rotating + reflecting <= Decimal("1.02")
+
+
 def check_tolerance(landmark_count, tolerance, errors):
     """Adds each error to a different sighting. Returns how the reload ended, and its seconds."""
     landmarks = scatter("l", landmark_count)
@@ -207,6 +220,9 @@ def check_tolerance(landmark_count, tolerance, errors):
     write_grid(landmarks, {})
     run("tolerance", str(tolerance / 1000))
     reason, misses, left_out = tolerant_fit(landmarks, seen, tolerance)
+    if not reason and not has_plausible_scales(landmarks, seen, seen.keys() - left_out):
+        reason = ("this fit stretches or shrinks the grid by more than 2%: "
+                  "check the sightings, or use --any-miss")
     reminder = "still in load 1: note nothing until a reload is accepted"
     refusal = reason and [f"refused: {reason}", reminder]
     started = time.monotonic()
@@ -234,11 +250,11 @@ check(2000, 50_000)
 outcomes = [
     check_tolerance(count, tolerance, errors)[0]
     for count in [3, 4, 5, 5, 6, 9] * 8
-    for tolerance in [1000, 5000]
+    for tolerance in [1000, 5000, 50_000]
     for errors in [[], [8000], [85_000], [85_000, -85_000], [9_000_000], [90_000_000]]
 ]
 for kind in ["all kept", "left out", "too few", "can't tell", "fifth", "no one", "mirror", "flatten",
-             "new positions"]:
+             "new positions", "stretches"]:
     assert any(kind in outcome for outcome in outcomes), kind
 
 outcome, seconds = check_tolerance(200, 5000, [85_000])
