@@ -670,6 +670,17 @@ test "a reload and an undo leave the file and the predictions as they were" with
   })
 }
 
+test "an undo after a refused reload shows the real load that it drops" with scenarios {
+  with_corners(["reload tear=40,-15 dust=40,785 crack=-760,-15"], () => {
+    expect run_command("grid reload tear=40,-15 dust=40,785").exit_code == 1
+    expect run_command("grid undo") == printed([
+      "back in load 1",
+      "Dropped: tear=40.000,-15.000 dust=40.000,785.000 crack=-760.000,-15.000",
+      "If the grid has moved since load 1, note nothing until a reload is accepted.",
+    ])
+  })
+}
+
 test "an undo that would lose a spot is refused" with scenarios {
   reason = "the spot cell was noted after this reload, and would be lost"
   with_late_spot(() => expect_failure("grid undo", 1, "refused: {reason}"))
