@@ -527,6 +527,29 @@ fn reloaded_and_undone(registry: Registry, sightings: [Sighting], any_miss: Bool
   changed
 }
 
+// The sightings that an undo drops can always be given straight back with `any_miss`, which leaves
+// the registry and every prediction just as they were.
+pub proof fn reload_reverses_undo(registry: Registry, name: Str) {
+  require registry.reloads.size > 0 and not has_a_spot(registry.marks, registry.reloads.size + 1)
+
+  claim undone_and_reloaded(registry) returns restored
+    and identical(restored, registry)
+    and restored.prediction(name) == registry.prediction(name)
+}
+
+// This too is only for the claim above it.
+fn undone_and_reloaded(registry: Registry) -> Registry {
+  proved require registry.reloads.size > 0
+  claim succeeds == not has_a_spot(registry.marks, registry.reloads.size + 1)
+  claim if succeeds { identical(result, registry) }
+
+  var changed = copy registry
+  changed.undo()
+  _ = changed.reload(registry.reloads[registry.reloads.size - 1], any_miss: true)
+  prove changed.reloads == registry.reloads
+  changed
+}
+
 fn accepted_transform(marks: Map<Label, Mark>, sightings: [Sighting]) -> Transform {
   proved require can_fit(marks, sightings)
   claim result.exact() == fit_of(marks, sightings)

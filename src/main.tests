@@ -681,6 +681,49 @@ test "an undo after a refused reload shows the real load that it drops" with sce
   })
 }
 
+// Sightings for `with_tolerance`, each off by up to 128 nanometers. The first may be a square off.
+data Sighted { shift: i16, errors: [i8; 6], starts_at: u8, is_one_wrong: Bool }
+
+fn Sighted.operands(self) -> Text {
+  landmarks = [
+    ("tear", 0, 0),
+    ("dust", 800, 0),
+    ("crack", 0, 800),
+    ("fold", 800, 800),
+    ("pit", 400, 400),
+    ("hole", 300, 1100),
+  ]
+
+  var operands = List<Text>()
+  for at, error in @errors {
+    (name, x, y) = landmarks[(at + Int(@starts_at)) % 6]
+    slip = if at == 0 and @is_one_wrong { 85 } else { 0 }
+    operands.push("{name}={Microns(slip - y + @shift)},{Microns.units(x * 1000 + error)}")
+  }
+
+  operands.join(" ")
+}
+
+test "what undo prints is enough to put back the load that it dropped" (
+  reloaded: Sighted,
+  refitted: Sighted?,
+  any_miss: Bool,
+) with scenarios {
+  option = if any_miss { "--any-miss" } else { "" }
+  with_tolerance(() => {
+    expect run_command("grid reload {option} {reloaded.operands()}").exit_code == 0
+    if refitted is some(again) {
+      expect run_command("grid refit {option} {again.operands()}").exit_code == 0
+    }
+
+    before = (read_file("grid"), run_command("grid locate"))
+    (_, rest) = run_command("grid undo").stdout.cut_text("\nDropped: ")
+    (dropped, _) = (rest else panic("undo didn't show what it dropped")).cut('\n')
+    expect run_command("grid reload --any-miss {dropped}").exit_code == 0
+    expect (read_file("grid"), run_command("grid locate")) == before
+  })
+}
+
 test "an undo that would lose a spot is refused" with scenarios {
   reason = "the spot cell was noted after this reload, and would be lost"
   with_late_spot(() => expect_failure("grid undo", 1, "refused: {reason}"))
