@@ -17,6 +17,7 @@
 11. An accepted `reload`, followed straight away by `undo`, leaves everything stored, and every prediction, just as it was before that reload.
 12. Sightings that are refused as a mirror image with no tolerance are never accepted under one.
 13. Under a tolerance, unless I say `--any-miss`, no newly accepted fit stretches or shrinks the grid by more than 2% in any direction.
+14. Giving the sightings that `undo` dropped straight back to `reload --any-miss` restores every prediction.
 
 ## Other rules
 - Spots and landmarks share one set of names, which are compared exactly. A name or a grid square is any text that isn't blank, and a square is only a label.

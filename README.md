@@ -29,13 +29,18 @@ A library and a small command that remember spots on a microscope specimen grid,
     $ revisit grid.json locate cell
     name  kind  square         x        y
     cell  spot  D3      -270.299  235.000
+    $ revisit grid.json undo
+    back in load 1
+    Dropped: tear=40.000,-15.000 dust=40.000,785.000 crack=-760.000,-15.000 fold=-758.000,785.000
+    If the grid has moved since load 1, note nothing until a reload is accepted.
 
 - Run `reload` each time the grid goes back in, before you note more spots. Any three or more landmarks will do, or four under a tolerance, and the farther apart the better. A large miss, or a scale far from 1, suggests a mistaken one.
 - If a reload is refused, a second line on standard error says to note nothing until one is accepted. A refusal stores nothing, so a mark that's noted anyway counts in the old load, and spoils its own prediction or, if it's a landmark, all of them.
 - `refit` takes the same operands, and replaces the current load's fit. Use it to correct a position, or to use more landmarks, while the grid is still in.
 - Once a spot has been noted in this load, a refit is refused, as "the grid seems to have moved", unless at least two of its landmarks are at most 5 µm, in a straight line, from the sightings that it would replace. Any other refusal comes first. `refit --unmoved` skips just this check, for when most of those sightings were mistyped.
 - A move of 5 µm or less isn't noticed. That's measured at the landmarks, so a slight turn about two that are close together isn't either, though it moves a distant spot by more. Such a refit misplaces the spots noted in this load, as `--unmoved` does after any move.
-- `undo` takes back the latest reload, even if it was refitted, and prints the load that the grid is now in, as `back in load 1`. Every command then works in that load, with the fit that it had, and the tolerance stays as you last set it. Run it again to take back the reload before that. There's no redo, and a refused reload doesn't count, so an `undo` after one takes back the last that was accepted.
+- `undo` takes back the latest reload, even if it was refitted, and prints the load that the grid is now in. Every command then works in that load, with the fit that it had, and the tolerance stays as you last set it. Run it again to take back the reload before that. A refused reload doesn't count, so an `undo` after one takes back the last that was accepted.
+- `undo` also prints the sightings that it drops, which are kept nowhere else. To put that load back, give them straight to `reload --any-miss`. Names aren't quoted, so quote any that your shell would split, and put `--` before the sightings if one starts with a dash. A control character in a name is shown as U+FFFD, so type that name as you noted it.
 - `undo` is refused in load 1. It's also refused once a spot has been noted in the current load, since that spot couldn't be found without the load's sightings.
 - `locate` with no names predicts every spot and landmark. `list` prints them as they were noted.
 
@@ -90,6 +95,7 @@ A *sighting* is where you say that a landmark is after a reload. It's *exact* if
 - No method of a registry overwrites or loses a spot, a landmark or the sightings of a load that has ended. A method that refuses leaves the registry as it was.
 - Only `undo` drops a load. It drops just the current one, and changes nothing else. It's accepted just when there's a reload to take back, and no spot was noted in its load.
 - An accepted `reload` can always be undone straight away, which leaves the registry and every prediction as they were before it.
+- The sightings that `undo` drops are always accepted if they're given straight back with `any_miss`, which leaves the registry and every prediction as they were before it. Printing them is only tested.
 - Once a load has a spot, its sightings can only be replaced by ones that agree with them, to within 5 µm, on at least two landmarks, unless `refit` is told `unmoved`.
 - Every stored reload still has a fit, even after more spots are added or the registry is read by `from_json`. That fit needn't meet the tolerance.
 - `from_json` accepts whatever `to_json` wrote, and gives the same marks, reloads and tolerance.

@@ -130,8 +130,10 @@ fn run(file: Path, command: Command) -> Text {
       report.fit(fit, registry.load())
     })
     :undo => change_registry(file, (edit registry) => {
+      latest = copy registry.reloads.last()
       registry.undo()
-      "back in load {registry.load()}\n"
+      dropped = latest else panic("an accepted undo drops a reload")
+      report.undo(dropped.map(sighting => SightingOperand { sighting }.text()), registry.load())
     })
     :tolerance(limit) => match limit.operand {
       some(operand) => change_registry(file, (edit registry) => {

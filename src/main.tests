@@ -633,11 +633,23 @@ fn exact_fit(load: Int, degrees: Str) -> CommandResult {
   ])
 }
 
+// What's printed for an accepted undo.
+fn back_in(load: Int, dropped: Str) -> CommandResult {
+  printed([
+    "back in load {load}",
+    "Dropped: {dropped}",
+    "If the grid has moved since load {load}, note nothing until a reload is accepted.",
+  ])
+}
+
+const turned =
+  "tear=40.000,-15.000 dust=40.000,785.000 crack=-760.000,-15.000 fold=-760.000,785.000"
+
 test "after an undo, every command works in the load before" with scenarios {
   with_tolerance(() => {
     expect run_command("grid tolerance off").exit_code == 0
     expect run_command(turned_reload).exit_code == 0
-    expect run_command("grid undo") == printed(["back in load 2"])
+    expect run_command("grid undo") == back_in(2, turned)
     expect run_command("grid locate cell virus") == printed([
       "name   kind  square        x        y",
       "cell   spot  D3      350.000  360.000",
@@ -653,19 +665,21 @@ test "after an undo, every command works in the load before" with scenarios {
 test "undo stops at the first load, where landmarks can be added again" with scenarios {
   with_reloaded_grid(() => {
     expect run_command("grid reload a=7,0 b=107,0 d=7,100").exit_code == 0
-    expect run_command("grid undo") == printed(["back in load 2"])
-    expect run_command("grid undo") == printed(["back in load 1"])
+    expect run_command("grid undo") == back_in(2, "a=7.000,0.000 b=107.000,0.000 d=7.000,100.000")
+    expect run_command("grid undo") == back_in(1, "a=0.000,0.000 b=0.000,-100.000 d=100.000,0.000")
     expect_failure("grid undo", 1, "refused: there's no reload to take back")
     expect run_command("grid landmark chip B7 600 100") == printed(["landmark noted in load 1"])
   })
 }
 
 test "a reload and an undo leave the file and the predictions as they were" with scenarios {
-  option = each("", "--any-miss")
+  (option, fold) = each(("", ""), ("--any-miss", " fold=-675.000,785.000"))
+  dropped = "tear=40.000,-15.000 dust=40.000,785.000 crack=-760.000,-15.000{fold}"
+    + " pit=-360.000,385.000 hole=-1060.000,285.000"
   with_tolerance(() => {
     before = (read_file("grid"), run_command("grid locate"))
     expect run_command("grid reload {option} {fold_is_wrong}").exit_code == 0
-    expect run_command("grid undo") == printed(["back in load 2"])
+    expect run_command("grid undo") == back_in(2, dropped)
     expect (read_file("grid"), run_command("grid locate")) == before
   })
 }
@@ -678,6 +692,23 @@ test "an undo after a refused reload shows the real load that it drops" with sce
       "Dropped: tear=40.000,-15.000 dust=40.000,785.000 crack=-760.000,-15.000",
       "If the grid has moved since load 1, note nothing until a reload is accepted.",
     ])
+  })
+}
+
+test "undo shows the sightings that were stored, in their order" with scenarios {
+  sightings = "hole=300,110000 fold=805,800 tear=5,0 dust=795,0 crack=-5,800"
+  with_tolerance(() => {
+    expect run_command("grid reload {sightings}").exit_code == 0
+    expect run_command("grid undo")
+      == back_in(2, "fold=805.000,800.000 tear=5.000,0.000 dust=795.000,0.000 crack=-5.000,800.000")
+  })
+}
+
+test "a dropped name isn't quoted, and can't add a line" with scenarios {
+  noted: List<Str> = ["landmark 'a\nb' A1 0 0", "landmark 'c d' A9 9 0", "landmark -- -e=f J1 0 9"]
+  with_commands(noted + ["reload -- 'a\nb=1,0' 'c d=10,0' -e=f=1,9"], () => {
+    expect run_command("grid undo")
+      == back_in(1, "a\u{fffd}b=1.000,0.000 c d=10.000,0.000 -e=f=1.000,9.000")
   })
 }
 

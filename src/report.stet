@@ -48,3 +48,10 @@ pub fn fit(accepted: Fit, load: Int) -> Text {
 
   text
 }
+
+// `dropped` has the operands that would make that reload again.
+pub fn undo(dropped: [Text], load: Int) -> Text {
+  var text = "back in load {load}\n"
+  text += "Dropped: {printf.replace_control_chars(dropped.join(" "))}\n"
+  text + "If the grid has moved since load {load}, note nothing until a reload is accepted.\n"
+}

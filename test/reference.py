@@ -139,7 +139,11 @@ def check(landmark_count, spot_count):
 
         # A reload that never happened leaves no trace once it's taken back.
         run("reload", *operands_for(landmarks, landmarks.values()))
-        assert run("undo") == [f"back in load {load}".split()]
+        assert run("undo") == [
+            f"back in load {load}".split(),
+            ["Dropped:", *(f"{name}={x / 1000:.3f},{y / 1000:.3f}" for name, (x, y) in landmarks.items())],
+            f"If the grid has moved since load {load}, note nothing until a reload is accepted.".split(),
+        ]
 
         located = {row[0]: [Fraction(cell) * 1000 for cell in row[3:]] for row in run("locate")[1:]}
         assert located == expected
