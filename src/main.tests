@@ -211,6 +211,19 @@ test "a refused reload says to note nothing" with scenarios {
   })
 }
 
+const no_reload = "revisit: no reload was made: note nothing until a reload is accepted"
+
+test "a mistyped reload says to note nothing" with scenarios {
+  message = "NAME=X,Y must be like tear=-12.5,40, with up to three decimal places (see --help)"
+  with_corners([], () => {
+    expect_failure(
+      "grid reload tear=40,-15 dust=40,785 crack=-760.1234,-15",
+      2,
+      "{message}\n{no_reload}",
+    )
+  })
+}
+
 // Commands for `with_grid`. Between them, the reloads are accepted and refused in every way.
 table Attempt       | arguments: Str {
   good_reload       | "reload a=0,0 b=0,-100 d=100,0"
