@@ -224,6 +224,22 @@ test "a mistyped reload says to note nothing" with scenarios {
   })
 }
 
+test "every reload that exits with 2, and nothing else, says that none was made" with scenarios {
+  file = each("grid", "damaged", "reload", "missing", "grid/below", "''", "-", "-grid")
+  command = each("reload", "refit", "undo", "locate reload", "relaod")
+  operands = each("", "a=0,0 b=0,-100 d=100,0", "a=0", "a=0,0 --unmoved", "--any-miss=1", "--help")
+  with_grid(() => {
+    write_file("damaged", "[")
+    outcome = run_command("{file} {command} {operands}")
+    if command == "reload" and outcome.exit_code == 2 {
+      expect outcome.stderr.starts_with("revisit: ")
+      expect outcome.stderr.lines()[1..] == [no_reload]
+    } else {
+      expect not (outcome.stdout + outcome.stderr).contains("no reload was made")
+    }
+  })
+}
+
 // Commands for `with_grid`. Between them, the reloads are accepted and refused in every way.
 table Attempt       | arguments: Str {
   good_reload       | "reload a=0,0 b=0,-100 d=100,0"
