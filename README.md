@@ -35,7 +35,7 @@ A library and a small command that remember spots on a microscope specimen grid,
     If the grid has moved since load 1, note nothing until a reload is accepted.
 
 - Run `reload` each time the grid goes back in, before you note more spots. Any three or more landmarks will do, or four under a tolerance, and the farther apart the better. A large miss, or a scale far from 1, suggests a mistaken one.
-- If a reload is refused, a second line on standard error says to note nothing until one is accepted. A refusal stores nothing, so a mark that's noted anyway counts in the old load, and spoils its own prediction or, if it's a landmark, all of them.
+- If a reload is refused, or `revisit FILE reload` exits with 2 for a bad operand, option or file, a last line on standard error says to note nothing until one is accepted. Neither stores anything, so a mark that's noted anyway counts in the old load, and spoils its own prediction or, if it's a landmark, all of them.
 - `refit` takes the same operands, and replaces the current load's fit. Use it to correct a position, or to use more landmarks, while the grid is still in.
 - Once a spot has been noted in this load, a refit is refused, as "the grid seems to have moved", unless at least two of its landmarks are at most 5 µm, in a straight line, from the sightings that it would replace. Any other refusal comes first. `refit --unmoved` skips just this check, for when most of those sightings were mistyped.
 - A move of 5 µm or less isn't noticed. That's measured at the landmarks, so a slight turn about two that are close together isn't either, though it moves a distant spot by more. Such a refit misplaces the spots noted in this load, as `--unmoved` does after any move.
@@ -137,6 +137,6 @@ A *sighting* is where you say that a landmark is after a reload. It's *exact* if
 - The printed distance of a miss, the rotation and the scales, which are worked out in floats.
 - That the formula for a flattened fit means 20 to 1.
 - That malformed JSON is refused, and the wording of each refusal.
-- The rest of the command: reading its operands, which method it calls, what it prints, the line after a refused reload, its exit codes and that it doesn't panic.
+- The rest of the command: reading its operands, which method it calls, what it prints, the line after a refused or mistyped reload, its exit codes and that it doesn't panic.
 - That a refusal leaves the file alone, that `reload` and then `undo` restore it, and that crashes and simultaneous runs lose nothing.
 - A script compares the command with a separate solver, on noisy reloads, refits and undos of up to 52,000 marks, and on mistaken reloads under a tolerance. It also checks that one of 200 landmarks takes under a second.

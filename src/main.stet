@@ -186,6 +186,18 @@ fn report_error(exit_code: u8, message: Str) -> u8 {
 }
 
 fn main() -> u8 {
+  exit_code = run_command_line()
+
+  // This looks at the arguments themselves, since a bad FILE stops them from being parsed.
+  if exit_code == 2 and Env.args() is [_, command, ..] and command == "reload" {
+    return report_error(2, "no reload was made: note nothing until a reload is accepted")
+  }
+
+  exit_code
+}
+
+// Returns the exit code.
+fn run_command_line() -> u8 {
   options = cli.read<Options>("revisit") catch e { return cli.report(e) }
   output = run(options.file.path(), options.command) catch failure {
     return match failure {

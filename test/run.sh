@@ -32,6 +32,13 @@ fi
 expect_exit 2 "$PROGRAM" missing list
 expect_text err 'no such file or folder'
 
+# The warning comes after the message, whichever part of the command line is bad.
+for arguments in 'grid.json reload a=0' 'grid.json reload --unmoved' '. reload' '- reload'; do
+  expect_exit 2 "$PROGRAM" $arguments
+  tail -n +2 err > warning
+  expect_text warning 'revisit: no reload was made: note nothing until a reload is accepted'
+done
+
 expect_exit 0 "$PROGRAM" --help
 expect_text out usage
 expect_text out undo
