@@ -1,7 +1,7 @@
 # Notes
 
 ## Open questions
-- What should `undo` do once a spot has been noted in the load that it would take back? The ticket makes no exception, but that spot's position means nothing without the load's sightings. Dropping the spot, or converting its position, breaks rule 1. Keeping it for the next reload with that number breaks rule 7, and counting it in the load before misplaces it if the grid really moved. So for now that `undo` is refused, with exit 1. If you want a way past this, it could be an option by which you say that the grid hadn't moved.
+- Should `undo` quote or escape the names that it drops? It shows them as "Left out of the fit" does, so a line with a space in a name can't be pasted as it is, and a control character becomes U+FFFD. Rule 14 holds for the names as they were noted, and README.md says how to type them.
 
 ## Rules that must always hold
 1. A position that I noted for a spot or a landmark is never overwritten or lost.
@@ -24,7 +24,7 @@
 - A mark can't be changed or removed. Leave a mistyped landmark out of the fits.
 - A spot may be added after a reload, and a landmark may not.
 - The sightings of a load that has ended can't be changed, even if one was mistyped, unless `undo` makes it the current load again.
-- `undo` is refused if a spot was noted in the current load, to keep rule 1, and names the first such spot. Spots from earlier loads don't stop it.
+- `undo` is refused if a spot was noted in the current load, to keep rule 1, and names the first such spot. No option gets past that. Spots from earlier loads don't stop it.
 - The fit that `undo` goes back to isn't a new one, so it needn't meet the tolerance, or the limit on its scales (rule 10).
 - Each refit is compared with the sightings that it replaces, and not with the load's first ones, so several moves of 5 µm or less can add up.
 - A doubtful fit is accepted, with its misses reported. That goes for landmarks that are bunched together and, unless a tolerance applies, large misses or a scale far from 1.

@@ -41,7 +41,7 @@ A library and a small command that remember spots on a microscope specimen grid,
 - A move of 5 µm or less isn't noticed. That's measured at the landmarks, so a slight turn about two that are close together isn't either, though it moves a distant spot by more. Such a refit misplaces the spots noted in this load, as `--unmoved` does after any move.
 - `undo` takes back the latest reload, even if it was refitted, and prints the load that the grid is now in. Every command then works in that load, with the fit that it had, and the tolerance stays as you last set it. Run it again to take back the reload before that. A refused reload doesn't count, so an `undo` after one takes back the last that was accepted.
 - `undo` also prints the sightings that it drops, which are kept nowhere else. To put that load back, give them straight to `reload --any-miss`. Names aren't quoted, so quote any that your shell would split, and put `--` before the sightings if one starts with a dash. A control character in a name is shown as U+FFFD, so type that name as you noted it.
-- `undo` is refused in load 1. It's also refused once a spot has been noted in the current load, since that spot couldn't be found without the load's sightings.
+- `undo` is refused in load 1. It's also refused once a spot has been noted in the current load, since that spot couldn't be found without the load's sightings. If that reload was a mistake, then before the grid moves, run `refit --unmoved` with where the landmarks really are.
 - `locate` with no names predicts every spot and landmark. `list` prints them as they were noted.
 
 Landmarks are too straight if their standard deviation along their best line is at least 20 times that across it, in either the original or the new positions.

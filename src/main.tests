@@ -789,6 +789,19 @@ test "an undo that would lose a spot is refused" with scenarios {
   with_late_spot(() => expect_failure("grid undo", 1, "refused: {reason}"))
 }
 
+test "a mistaken reload that has a spot is mended by refit --unmoved" with scenarios {
+  with_corners(["reload {turned}", "spot late A1 100 200"], () => {
+    expect run_command("grid undo").exit_code == 1
+    expect run_command("grid refit --unmoved tear=0,0 dust=800,0 crack=0,800").exit_code == 0
+    expect run_command("grid reload tear=10,0 dust=810,0 crack=10,800").exit_code == 0
+    expect run_command("grid locate cell late") == printed([
+      "name  kind  square        x        y",
+      "cell  spot  D3      260.000  310.500",
+      "late  spot  A1      110.000  200.000",
+    ])
+  })
+}
+
 test "undo takes no operands" with scenarios {
   operands = each("2", "-1", "''", "a=0,0", "--unmoved", "--any-miss")
   with_reloaded_grid(() => {
