@@ -54,6 +54,7 @@ fn fit_within(marks: Map<Label, Mark>, sightings: [Sighting], tolerance: Toleran
     if refusal is :mirrored { fail refusal }
   }
 
+  prove not fitting.is_mirrored(pairs_of(marks, sightings))
   suspects = find_suspects(marks, sightings, tolerance)
   if suspects.size > 1 { fail Problem.several_suspects(suspects) }
   if suspects.first() is some(suspect) {
