@@ -33,5 +33,5 @@
 - A position with a digit beyond the third decimal place is refused, and not rounded, since it may be in the wrong unit.
 - A fit that would squash the grid by 20 to 1 or more is refused too, since its predictions would lie near one line. Swapping two landmarks can cause that.
 - A fit is refused if it names a landmark twice, or names something that isn't one.
-- "no reload was made" follows an exit with 2 just when the second argument is `reload`. So it doesn't if FILE is left out, `reload` is misspelled, or an option comes before it.
+- "no reload was made" follows an exit with 2 just when the second argument is `reload`. So a misspelled `reload`, one with no FILE and `revisit FILE --any-miss reload` don't get it.
 - Only `new` creates a file, and it never replaces one.
