@@ -67,6 +67,14 @@ pub fn fit(pairs: [Pair]) -> Transform fails Refusal {
   transform
 }
 
+// Whether `fit` refuses these landmarks as a mirror image.
+pub fn implies_a_mirror(pairs: [Pair]) -> Bool {
+  claim result == is_mirrored(pairs)
+
+  _ = fit(pairs) catch refusal { return refusal is :mirrored }
+  false
+}
+
 // Landmarks on any line a x + b y = c are refused, whether they were on it at first or are now.
 pub proof fn a_line_is_refused(pairs: [Pair], a: Int, b: Int, c: Int) {
   require a != 0 or b != 0

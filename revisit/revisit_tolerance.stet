@@ -50,11 +50,8 @@ fn fit_within(marks: Map<Label, Mark>, sightings: [Sighting], tolerance: Toleran
   if close_fit(marks, sightings, tolerance) is some(fit) { return fit }
 
   // If the grid is upside down, the suspect may be the one landmark that shows it.
-  _ = fitting.fit(pairs) catch refusal {
-    if refusal is :mirrored { fail refusal }
-  }
+  if fitting.implies_a_mirror(pairs) { fail Refusal.mirrored }
 
-  prove not fitting.is_mirrored(pairs_of(marks, sightings))
   suspects = find_suspects(marks, sightings, tolerance)
   if suspects.size > 1 { fail Problem.several_suspects(suspects) }
   if suspects.first() is some(suspect) {
