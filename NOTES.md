@@ -1,37 +1,29 @@
 # Notes
 
-## Open questions
-- Should `undo` quote or escape the names that it drops? It shows them as "Left out of the fit" does, so a line with a space in a name can't be pasted as it is, and a control character becomes U+FFFD. Rule 14 holds for the names as they were noted, and README.md says how to type them.
-
 ## Rules that must always hold
 1. A position that I noted for a spot or a landmark is never overwritten or lost.
 2. A refusal leaves everything stored as it was.
-3. A fit is refused, with the reason, if the landmarks that it would rest on are too few, lie on or near one line, or imply a mirror image. Good landmarks aren't refused, except to keep rules 7 to 9, 12 and 13.
+3. A fit is refused, with the reason, if the landmarks that it would rest on are too few, lie on or near one line, or imply a mirror image. Sightings that are refused as a mirror image with no tolerance are never accepted under one. Otherwise good landmarks aren't refused, except to keep rules 7 to 9.
 4. An accepted fit is the least-squares one: no affine transform misses the landmarks that it rests on by less.
 5. Errors don't pile up. Where a spot is predicted doesn't depend on the reloads between the one in which I noted it and the latest.
 6. Each accepted fit tells me how far every landmark that I gave it misses, even one that's left out.
 7. Unless I say `--unmoved`, a load in which I've noted a spot never has its sightings replaced by ones that agree with them on fewer than two landmarks.
-8. Under a tolerance, unless I say `--any-miss`, a newly accepted fit rests on at least four landmarks, and misses none of those by more than the tolerance.
+8. Under a tolerance, unless I say `--any-miss`, a newly accepted fit rests on at least four landmarks, misses none of those by more than the tolerance, and doesn't stretch or shrink the grid by more than 2% in any direction.
 9. A landmark is left out only if it's the sole suspect, and I'm always told. What's stored is then just as if I hadn't given it.
-10. Changing the tolerance never alters or rejects a fit that's already stored.
-11. An accepted `reload`, followed straight away by `undo`, leaves everything stored, and every prediction, just as it was before that reload.
-12. Sightings that are refused as a mirror image with no tolerance are never accepted under one.
-13. Under a tolerance, unless I say `--any-miss`, no newly accepted fit stretches or shrinks the grid by more than 2% in any direction.
-14. Giving the sightings that `undo` dropped straight back to `reload --any-miss` restores every prediction.
+10. A tolerance, with its 2% limit, never alters or rejects a fit that's already stored, even one that `undo` goes back to.
+11. `reload` and `undo` reverse each other. An accepted `reload`, followed straight away by `undo`, leaves everything stored, and every prediction, just as it was. Giving the sightings that `undo` dropped straight back to `reload --any-miss`, with the names as I noted them, restores every prediction.
 
 ## Other rules
 - Spots and landmarks share one set of names, which are compared exactly. A name or a grid square is any text that isn't blank, and a square is only a label.
 - A mark can't be changed or removed. Leave a mistyped landmark out of the fits.
 - A spot may be added after a reload, and a landmark may not.
 - The sightings of a load that has ended can't be changed, even if one was mistyped, unless `undo` makes it the current load again.
-- `undo` is refused if a spot was noted in the current load, to keep rule 1, and names the first such spot. No option gets past that. Spots from earlier loads don't stop it.
-- The fit that `undo` goes back to isn't a new one, so it needn't meet the tolerance, or the limit on its scales (rule 10).
+- An `undo` that would lose spots names the first of them, and no option gets past that refusal.
 - Each refit is compared with the sightings that it replaces, and not with the load's first ones, so several moves of 5 µm or less can add up.
 - A doubtful fit is accepted, with its misses reported. That goes for landmarks that are bunched together and, unless a tolerance applies, large misses or a scale far from 1.
 - If the fit to the others gives a landmark a position that's too large to represent, that counts as missing it by more than the tolerance. If it's the sole suspect, the fit is refused for that position, since rule 6 needs its miss.
-- `locate` is refused if a prediction that it was asked for is too large to represent. With no names, it's asked for all of them.
+- One prediction that's too large to represent gets the whole of a `locate` refused, even when it was given no names.
 - A position with a digit beyond the third decimal place is refused, and not rounded, since it may be in the wrong unit.
 - A fit that would squash the grid by 20 to 1 or more is refused too, since its predictions would lie near one line. Swapping two landmarks can cause that.
-- A fit is refused if it names a landmark twice, or names something that isn't one.
 - "no reload was made" follows an exit with 2 just when the second argument is `reload`. So a misspelled `reload`, one with no FILE and `revisit FILE --any-miss reload` don't get it.
 - Only `new` creates a file, and it never replaces one.
