@@ -802,6 +802,62 @@ test "a mistaken reload that has a spot is mended by refit --unmoved" with scena
   })
 }
 
+test "refusals leave a grid with spots from two loads ready for its next reload" with scenarios {
+  with_corners(["reload tear=40,-15 dust=40,785 crack=-760,-15", "spot virus G7 -160 85"], () => {
+    lost = "the spot virus was noted after this reload, and would be lost"
+    expect_failure("grid undo", 1, "refused: {lost}")
+    taken = "the name cell is taken, and a position is never overwritten"
+    expect_failure("grid spot cell B2 1 2", 1, "refused: {taken}")
+    expect_refusal(
+      "reload",
+      "tear=800,0 dust=0,0 crack=0,800 fold=800,800",
+      "the fit would flatten the grid on or near one line: are two landmarks swapped?",
+    )
+    expect run_command("grid reload tear=10,20 dust=810,20 crack=10,820 fold=814,820") == printed([
+      "load 3: rotated -0.07 degrees, scaled by 0.9995 to 1.0030",
+      "landmark   miss",
+      "tear      1.000",
+      "dust      1.000",
+      "crack     1.000",
+      "fold      1.000",
+    ])
+    expect run_command("grid locate") == printed([
+      "name   kind      square        x        y",
+      "tear   landmark  A1        9.000   20.000",
+      "dust   landmark  A9      811.000   20.000",
+      "crack  landmark  J1       11.000  820.000",
+      "fold   landmark  J9      813.000  820.000",
+      "cell   spot      D3      260.401  330.500",
+      "virus  spot      G7      109.750  220.000",
+    ])
+    expect run_command("grid list") == printed([
+      "name   kind      square         x        y  load",
+      "tear   landmark  A1         0.000    0.000     1",
+      "dust   landmark  A9       800.000    0.000     1",
+      "crack  landmark  J1         0.000  800.000     1",
+      "fold   landmark  J9       800.000  800.000     1",
+      "cell   spot      D3       250.000  310.500     1",
+      "virus  spot      G7      -160.000   85.000     2",
+    ])
+  })
+}
+
+test "undo shows a name with a space as it is, and keeps the tolerance" with scenarios {
+  commands: List<Str> = [
+    "landmark 'big tear' A1 0 0",
+    "landmark dust A9 800 0",
+    "landmark crack J1 0 800",
+    "reload 'big tear=10,20' dust=810,20 crack=10,820",
+    "tolerance 2.5",
+  ]
+
+  with_commands(commands, () => {
+    expect run_command("grid undo")
+      == back_in(1, "big tear=10.000,20.000 dust=810.000,20.000 crack=10.000,820.000")
+    expect run_command("grid tolerance") == printed(["tolerance 2.500"])
+  })
+}
+
 test "undo takes no operands" with scenarios {
   operands = each("2", "-1", "''", "a=0,0", "--unmoved", "--any-miss")
   with_reloaded_grid(() => {
