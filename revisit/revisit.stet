@@ -4,7 +4,7 @@ pub module
 // This covers the whole library, and any file that `from_json` is given.
 must not panic
 
-part revisit_spec, revisit_tolerance
+part revisit_json, revisit_spec, revisit_tolerance
 
 import json { Json }
 import ./fitting { Pair, are_good, best_fit, is_least_squares, keeps_lengths, moved_by }
@@ -583,72 +583,6 @@ fn pair_up(marks: Map<Label, Mark>, sightings: [Sighting]) -> List<Pair> fails P
   }
 
   pairs
-}
-
-// What a file holds. It only becomes a Registry once `from_json` has checked it.
-data Saved { marks: Map<Label, Mark>, reloads: List<List<Sighting>>, tolerance: Tolerance? }
-
-Saved is Json { is_saved = true }
-
-fn Registry.saved(self) -> Saved {
-  Saved { marks: @marks, reloads: @reloads, tolerance: @tolerance }
-}
-
-pub data Damaged { reason: Text }
-
-pub Damaged is Shown {
-  fn text(self) -> Text { "the registry is damaged: {@reason}" }
-}
-
-pub fn Registry.to_json(self) -> Text { json.encode(@saved()) }
-
-// Reads what `to_json` wrote, and refuses a registry that the methods here couldn't have made.
-pub fn Registry.from_json(contents: [u8]) -> Registry fails Damaged {
-  claim if json.decode_saved<Saved>(contents) returns saved {
-    succeeds == is_sound(saved.marks, saved.reloads)
-      and if succeeds {
-        identical(result.marks, saved.marks)
-          and result.reloads == saved.reloads
-          and result.tolerance == saved.tolerance
-      }
-  } else {
-    fails
-  }
-
-  claim every registry: Registry {
-    if json.spells(contents, registry.saved()) { succeeds and result == registry }
-  }
-
-  saved = json.decode_saved<Saved>(contents) catch e { fail Damaged { reason: "{e}" } }
-  prove every registry: Registry {
-    if json.spells(contents, registry.saved()) { is_sound(saved.marks, saved.reloads) }
-  } by {
-    prove saved.marks == registry.marks and saved.reloads == registry.reloads
-    prove every sightings in saved.reloads { can_fit(saved.marks, sightings) } by {
-      more_marks_change_no_fit(registry.marks, saved.marks, sightings)
-    }
-  }
-
-  for name, mark in saved.marks {
-    invariant every other, done in saved.marks {
-      _rest.has(other) or has_a_load(done, saved.reloads.size)
-    }
-
-    last_load = if mark.kind == :landmark { 1 } else { saved.reloads.size + 1 }
-    if not (1 <= mark.load <= last_load) {
-      fail Damaged { reason: "{name} can't have been noted in load {mark.load}" }
-    }
-  }
-
-  for at, sightings in saved.reloads {
-    invariant every done in 0..at { can_fit(saved.marks, saved.reloads[done]) }
-
-    _ = fit_landmarks(saved.marks, sightings) catch e {
-      fail Damaged { reason: "load {at + 2}: {e}" }
-    }
-  }
-
-  Registry { marks: saved.marks, reloads: saved.reloads, tolerance: saved.tolerance }
 }
 
 // What's saved can always be read, and has the same marks, reloads and tolerance.
