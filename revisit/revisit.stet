@@ -4,7 +4,7 @@ pub module
 // This covers the whole library, and any file that `from_json` is given.
 must not panic
 
-part revisit_json, revisit_spec, revisit_tolerance
+part revisit_json, revisit_sightings, revisit_spec, revisit_tolerance
 
 import json { Json }
 import ./fitting { Pair, are_good, best_fit, is_least_squares, keeps_lengths, moved_by }
@@ -334,53 +334,6 @@ proof fn every_miss_is_measured(registry: Registry, sightings: [Sighting], fit: 
   claim registry.reports_every_miss(sightings, fit)
 }
 
-fn fit_landmarks(marks: Map<Label, Mark>, sightings: [Sighting]) -> Fit fails Problem | Refusal {
-  claim succeeds == can_fit(marks, sightings)
-  claim if succeeds {
-    result.transform == fitting.fit(pair_up(marks, sightings))
-      and result.misses == measure_misses(marks, sightings, result.transform)
-      and result.left_out is none
-  }
-
-  claim if succeeds {
-    result.transform.exact() == fit_of(marks, sightings)
-      and is_least_squares(result.transform, pairs_of(marks, sightings))
-  }
-
-  claim (fails Refusal.mirrored) == is_mirror_image(marks, sightings)
-
-  transform = fitting.fit(pair_up(marks, sightings))
-  Fit { transform, misses: measure_misses(marks, sightings, transform) }
-}
-
-fn measure_misses(
-  marks: Map<Label, Mark>,
-  sightings: [Sighting],
-  transform: Transform,
-) -> List<Miss> fails Problem {
-  proved require are_distinct_landmarks(marks, sightings) and transform.denominator.value() > 0
-
-  spec pairs = pairs_of(marks, sightings)
-
-  claim succeeds == every pair in pairs { transform.exact().image(pair.original) is not none }
-  claim if succeeds {
-    result.size == sightings.size and every at, miss in result {
-      miss.name == sightings[at].name
-        and miss.seen == pairs[at].seen
-        and miss.predicted == transform.exact().image(pairs[at].original)
-    }
-  }
-
-  var misses = List<Miss>()
-  for sighting in sightings {
-    original = marks[sighting.name].position
-    predicted = transform.apply(original) else fail Problem.out_of_range(sighting.name)
-    misses.push(Miss { name: sighting.name, seen: sighting.position, predicted })
-  }
-
-  misses
-}
-
 // Predicts where a spot or a landmark is in the current load.
 pub fn Registry.locate(self, name: Str) -> Point fails Problem {
   claim if @marks.get(name) is some(mark) and mark.load == @reloads.size + 1 {
@@ -548,41 +501,6 @@ fn undone_and_reloaded(registry: Registry) -> Registry {
   _ = changed.reload(registry.reloads[registry.reloads.size - 1], any_miss: true)
   prove changed.reloads == registry.reloads
   changed
-}
-
-fn accepted_transform(marks: Map<Label, Mark>, sightings: [Sighting]) -> Transform {
-  proved require can_fit(marks, sightings)
-  claim result.exact() == fit_of(marks, sightings)
-  claim result == fitting.fit(pair_up(marks, sightings))
-
-  fitting.fit(pair_up(marks, sightings)) catch _ { never }
-}
-
-fn pair_up(marks: Map<Label, Mark>, sightings: [Sighting]) -> List<Pair> fails Problem {
-  claim succeeds == are_distinct_landmarks(marks, sightings)
-  claim if succeeds { result == pairs_of(marks, sightings) }
-  claim if fails :not_a_landmark(name) {
-    not is_landmark(marks, name) and any sighting in sightings { sighting.name == name }
-  } else if fails {
-    fails :sighted_twice(name) and sightings.count(sighting => sighting.name == name) >= 2
-  }
-
-  var pairs = List<Pair>(), names = Set<Text>()
-  for at, sighting in sightings {
-    invariant every name in names {
-      any earlier in 0..at { sightings[earlier].name == name }
-    }
-
-    invariant every earlier in 0..at { names.has(sightings[earlier].name) }
-
-    mark = marks.get(sighting.name) else fail :not_a_landmark(sighting.name)
-    if mark.kind != :landmark { fail :not_a_landmark(sighting.name) }
-    if names.has(sighting.name) { fail :sighted_twice(sighting.name) }
-    names.add(sighting.name)
-    pairs.push(Pair { original: mark.position, seen: sighting.position })
-  }
-
-  pairs
 }
 
 // What's saved can always be read, and has the same marks, reloads and tolerance.
