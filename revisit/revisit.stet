@@ -4,7 +4,7 @@ pub module
 // This covers the whole library, and any file that `from_json` is given.
 must not panic
 
-part revisit_json, revisit_sightings, revisit_spec, revisit_tolerance
+part revisit_json, revisit_laws, revisit_lemmas, revisit_sightings, revisit_spec, revisit_tolerance
 
 import json { Json }
 import ./fitting { Pair, are_good, best_fit, is_least_squares, keeps_lengths, moved_by }
@@ -326,14 +326,6 @@ pub fn Registry.fit(self, sightings: [Sighting], any_miss: Bool = false) -> Fit
   }
 }
 
-proof fn every_miss_is_measured(registry: Registry, sightings: [Sighting], fit: Fit) {
-  require are_distinct_landmarks(registry.marks, sightings)
-  require fit.transform.denominator.value() > 0
-  require measure_misses(registry.marks, sightings, fit.transform) returns misses
-    and misses == fit.misses
-  claim registry.reports_every_miss(sightings, fit)
-}
-
 // Predicts where a spot or a landmark is in the current load.
 pub fn Registry.locate(self, name: Str) -> Point fails Problem {
   claim if @marks.get(name) is some(mark) and mark.load == @reloads.size + 1 {
@@ -394,116 +386,4 @@ fn Registry.predict(self, name: Str, transforms: [Transform]) -> Point fails Pro
   }
 
   position else fail :out_of_range(name)
-}
-
-// If the landmarks are measured exactly, an earlier mark is found where it really is, to the
-// nearest nanometer. It was at `place` in the first load, and the grid had moved from there by
-// `then` when it was noted, and by `now` in the latest load.
-pub proof fn a_mark_is_found_where_it_is(
-  registry: Registry,
-  name: Str,
-  place: Place,
-  then: Affine,
-  now: Affine,
-) {
-  require registry.marks.has(name)
-
-  spec marks = registry.marks
-  spec reloads = registry.reloads
-  spec mark = marks[name]
-
-  require mark.load <= reloads.size
-  require moved_by(now, pairs_of(marks, reloads[reloads.size - 1]))
-  require if mark.load == 1 {
-    place.is_at(mark.position)
-  } else {
-    moved_by(then, pairs_of(marks, reloads[mark.load - 2]))
-      and then.moves(place).is_at(mark.position)
-  }
-
-  claim if now.moves(place).nearest_point() is some(position) { registry.locate(name) == position }
-
-  latest = pairs_of(marks, reloads[reloads.size - 1])
-  fitting.the_fit_is_the_move(latest, now)
-  geometry.same_map_same_place(best_fit(latest), now, place)
-  if mark.load == 1 {
-    geometry.image_of_a_place(best_fit(latest), place, mark.position)
-  } else {
-    own = pairs_of(marks, reloads[mark.load - 2])
-    fitting.the_fit_is_the_move(own, then)
-    geometry.same_map_same_place(best_fit(own), then, place)
-    geometry.back_and_forward(best_fit(own), best_fit(latest), place, mark.position)
-  }
-
-  prove registry.prediction(name) == now.moves(place).nearest_point()
-}
-
-// Errors can't pile up: of all the reloads, only the mark's own and the latest affect its
-// prediction.
-pub proof fn other_reloads_are_ignored(a: Registry, b: Registry, name: Str) {
-  require identical(a.marks, b.marks) and a.marks.has(name)
-
-  spec load = a.marks[name].load
-
-  require load <= a.reloads.size and load <= b.reloads.size
-  require load == 1 or a.reloads[load - 2] == b.reloads[load - 2]
-  require a.reloads.last() == b.reloads.last()
-
-  claim a.prediction(name) == b.prediction(name)
-  claim if a.locate(name) returns position { b.locate(name) == position }
-}
-
-// An accepted reload can always be taken back straight away, which leaves the registry and every
-// prediction just as they were.
-pub proof fn undo_reverses_reload(
-  registry: Registry,
-  sightings: [Sighting],
-  any_miss: Bool,
-  name: Str,
-) {
-  require registry.accepts(sightings, any_miss)
-
-  claim reloaded_and_undone(registry, sightings, any_miss) returns undone
-    and identical(undone, registry)
-    and undone.prediction(name) == registry.prediction(name)
-}
-
-// This is only for the claim above, which can't itself make calls that edit.
-fn reloaded_and_undone(registry: Registry, sightings: [Sighting], any_miss: Bool) -> Registry {
-  claim succeeds == registry.accepts(sightings, any_miss)
-  claim if succeeds { identical(result, registry) }
-
-  var changed = copy registry
-  _ = changed.reload(sightings, any_miss)
-  changed.undo()
-  prove changed.reloads == registry.reloads
-  changed
-}
-
-// The sightings that an undo drops can always be given straight back with `any_miss`, which leaves
-// the registry and every prediction just as they were.
-pub proof fn reload_reverses_undo(registry: Registry, name: Str) {
-  require registry.reloads.size > 0 and not has_a_spot(registry.marks, registry.reloads.size + 1)
-
-  claim undone_and_reloaded(registry) returns restored
-    and identical(restored, registry)
-    and restored.prediction(name) == registry.prediction(name)
-}
-
-// This too is only for the claim above it.
-fn undone_and_reloaded(registry: Registry) -> Registry {
-  proved require registry.reloads.size > 0
-  claim succeeds == not has_a_spot(registry.marks, registry.reloads.size + 1)
-  claim if succeeds { identical(result, registry) }
-
-  var changed = copy registry
-  changed.undo()
-  _ = changed.reload(registry.reloads[registry.reloads.size - 1], any_miss: true)
-  prove changed.reloads == registry.reloads
-  changed
-}
-
-// What's saved can always be read, and has the same marks, reloads and tolerance.
-pub proof fn saving_loses_nothing(registry: Registry) {
-  claim Registry.from_json(registry.to_json()) == registry
 }

@@ -213,16 +213,3 @@ pub spec fn Registry.reports_every_miss(self, sightings: [Sighting], fit: Fit) -
       and fit.transform.exact().takes(mark.position, miss.predicted)
   }
 }
-
-proof fn more_marks_change_no_fit(
-  was: Map<Label, Mark>,
-  now: Map<Label, Mark>,
-  sightings: [Sighting],
-) {
-  require can_fit(was, sightings) and every name, mark in was { now.get(name) == mark }
-  claim pairs_of(now, sightings) == pairs_of(was, sightings)
-  claim can_fit(now, sightings)
-
-  prove every sighting in sightings { now.get(sighting.name) == was.get(sighting.name) }
-  prove pairs_of(now, sightings) == pairs_of(was, sightings)
-}

@@ -111,57 +111,3 @@ fn leave_out(sightings: [Sighting], name: Label?) -> List<Sighting> {
   unwanted = name else return sightings
   sightings.filter(sighting => sighting.name != unwanted)
 }
-
-// Sightings that are refused as a mirror image with no tolerance are never accepted under one, and
-// four or more get that same refusal.
-pub proof fn a_tolerance_accepts_no_mirror_image(registry: Registry, sightings: [Sighting]) {
-  require registry.fit(sightings, any_miss: true) fails Refusal.mirrored
-
-  claim not (registry.fit(sightings) succeeds)
-  claim if sightings.size >= 4 { registry.fit(sightings) fails Refusal.mirrored }
-}
-
-// Without the landmark that was left out, the others are all kept, and have the same fit.
-pub proof fn left_out_is_as_if_not_given(registry: Registry, sightings: [Sighting]) {
-  claim if registry.fit(sightings) returns fit {
-    registry.fit(without(sightings, fit.left_out)) returns again
-      and again.left_out is none
-      and again.transform == fit.transform
-  }
-}
-
-// Suppose that the grid moved by `move`, one sighting is off by more than the tolerance, and the
-// others are exact and have a fit. Then no good landmark is left out, and leaving out the wrong one
-// gives the true move.
-pub proof fn a_good_landmark_is_not_blamed(
-  registry: Registry,
-  sightings: [Sighting],
-  wrong: Sighting,
-  move: Affine,
-  tolerance: Tolerance,
-) {
-  spec marks = registry.marks
-  spec others = without(sightings, wrong.name)
-
-  require registry.tolerance == tolerance and sightings.has(wrong) and marks.has(wrong.name)
-  require others.size >= 4 and can_fit(marks, others) and moved_by(move, pairs_of(marks, others))
-
-  spec original = marks[wrong.name].position
-
-  require not comes_within(move, Pair { original, seen: wrong.position }, tolerance)
-
-  claim if registry.fit(sightings) returns fit and fit.left_out is some(name) {
-    name == wrong.name and fit.transform.exact().is_same_map(move)
-  }
-
-  best = fit_of(marks, others)
-  fitting.the_fit_is_the_move(pairs_of(marks, others), move)
-  prove every pair in pairs_of(marks, others) { best.image(pair.original) == pair.seen } by {
-    geometry.same_map_same_image(best, move, pair.original)
-    geometry.exact_image(move, pair.original, pair.seen)
-  }
-
-  geometry.same_map_same_image(best, move, original)
-  prove is_suspect(marks, sightings, wrong, tolerance)
-  prove suspects_of(marks, sightings, tolerance).has(wrong.name)
-}
