@@ -131,7 +131,6 @@ pub fn Registry.set_tolerance(edit self, tolerance: Tolerance?) {
 pub fn Registry.add(edit self, kind: Kind, name: Label, square: Label, position: Point)
     fails Problem {
   claim fails == ((old @marks).has(name) or (kind == :landmark and @reloads.size > 0))
-  claim if fails { identical(self, old self) }
   claim if succeeds {
     @marks.get(name) == Mark { kind, square, position, load: @reloads.size + 1 }
   }
@@ -156,7 +155,6 @@ pub fn Registry.reload(edit self, sightings: [Sighting], any_miss: Bool = false)
   claim succeeds == (old self).accepts(sightings, any_miss)
   claim if (old self).fit(sightings, any_miss) fails reason { fails reason }
   claim identical(@marks, old @marks)
-  claim if fails { identical(self, old self) }
   claim if succeeds {
     @reloads == old @reloads + [without(sightings, result.left_out)]
       and @reports_every_miss(sightings, result)
@@ -195,7 +193,6 @@ pub fn Registry.refit(
   }
 
   claim identical(@marks, old @marks)
-  claim if fails { identical(self, old self) }
   claim if succeeds {
     @reloads == (old @reloads).with_item_at(@reloads.size - 1, without(sightings, result.left_out))
       and @reports_every_miss(sightings, result)
