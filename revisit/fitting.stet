@@ -67,7 +67,8 @@ pub fn fit(pairs: [Pair]) -> Transform fails Refusal {
   transform
 }
 
-// Whether `fit` refuses these landmarks as a mirror image.
+// Whether `fit` refuses these landmarks as a mirror image. This is only for the library's callers,
+// since the registry reads that from the refusal of the fit that it has already tried.
 pub fn implies_a_mirror(pairs: [Pair]) -> Bool {
   claim result == is_mirrored(pairs)
 

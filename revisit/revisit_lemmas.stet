@@ -21,3 +21,19 @@ proof fn more_marks_change_no_fit(
   prove every sighting in sightings { now.get(sighting.name) == was.get(sighting.name) }
   prove pairs_of(now, sightings) == pairs_of(was, sightings)
 }
+
+proof fn misses_show_a_close_fit(
+  marks: Map<Label, Mark>,
+  sightings: [Sighting],
+  fit: Fit,
+  tolerance: Tolerance,
+) {
+  require sightings.size >= 4 and fit_landmarks(marks, sightings) returns whole and whole == fit
+  claim fit.misses_are_within(tolerance) == meets_tolerance(marks, sightings, tolerance)
+
+  pairs = pairs_of(marks, sightings)
+  prove every at, miss in fit.misses {
+    miss.seen.is_within(tolerance, miss.predicted)
+      == comes_within(fit_of(marks, sightings), pairs[at], tolerance)
+  }
+}

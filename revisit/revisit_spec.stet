@@ -45,9 +45,18 @@ spec fn can_leave_one_out(
   are_distinct_landmarks(marks, sightings)
     and not fitting.is_mirrored(pairs_of(marks, sightings))
     and suspects.size == 1
-    and every pair in pairs_of(marks, sightings) {
-      fit_of(marks, without(sightings, suspects[0])).image(pair.original) is not none
-    }
+    and gives_every_position(marks, sightings, suspects[0])
+}
+
+// Whether the fit to the others gives a position to every landmark, even the one that's left out.
+spec fn gives_every_position(
+  marks: Map<Label, Mark>,
+  sightings: [Sighting],
+  left_out: Label,
+) -> Bool {
+  every pair in pairs_of(marks, sightings) {
+    fit_of(marks, without(sightings, left_out)).image(pair.original) is not none
+  }
 }
 
 // The landmark to leave out, if the whole set doesn't meet the tolerance and has just one suspect.

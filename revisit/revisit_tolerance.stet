@@ -47,23 +47,53 @@ fn fit_within(marks: Map<Label, Mark>, sightings: [Sighting], tolerance: Toleran
 
   pairs = pair_up(marks, sightings)
   if pairs.size < fewest_to_check { fail Problem.too_few_to_check(pairs.size) }
-  if close_fit(marks, sightings, tolerance) is some(fit) { return fit }
 
-  // If the grid is upside down, the suspect may be the one landmark that shows it.
-  if fitting.implies_a_mirror(pairs) { fail Refusal.mirrored }
+  whole = fit_landmarks(marks, sightings) catch reason {
+    // If the grid is upside down, the suspect may be the one landmark that shows it.
+    if reason is Refusal.mirrored { fail reason }
+    return fit_without_suspect(marks, sightings, tolerance) else fail reason
+  }
+
+  proof misses_show_a_close_fit(marks, sightings, whole, tolerance)
+  if whole.misses_are_within(tolerance) { return whole }
+  if fit_without_suspect(marks, sightings, tolerance) is some(fit) { return fit }
+  if pairs.size == fewest_to_check { fail Problem.needs_a_fifth(tolerance) }
+  fail Problem.no_suspect(tolerance)
+}
+
+// Returns the fit that leaves out the sole suspect, or none if there's no suspect.
+fn fit_without_suspect(marks: Map<Label, Mark>, sightings: [Sighting], tolerance: Tolerance) -> Fit?
+    fails Problem {
+  proved require are_distinct_landmarks(marks, sightings)
+
+  spec names = suspects_of(marks, sightings, tolerance)
+  claim if names.size == 0 {
+    succeeds and result is none
+  } else if names.size > 1 {
+    fails :several_suspects(given) and given == names
+  } else if gives_every_position(marks, sightings, names[0]) {
+    succeeds and result is some(fit) and fit.left_out == names[0]
+  } else {
+    fails :out_of_range(_)
+  }
+
+  claim if succeeds and result is some(fit) {
+    meets_tolerance(marks, without(sightings, fit.left_out), tolerance)
+      and fit.transform == fitting.fit(pair_up(marks, without(sightings, fit.left_out)))
+      and fit.misses == measure_misses(marks, sightings, fit.transform)
+  }
+
+  claim if succeeds and result is some(fit) {
+    fit.transform.exact() == fit_of(marks, without(sightings, fit.left_out))
+      and is_least_squares(fit.transform, pairs_of(marks, without(sightings, fit.left_out)))
+  }
 
   suspects = find_suspects(marks, sightings, tolerance)
   if suspects.size > 1 { fail Problem.several_suspects(suspects) }
-  if suspects.first() is some(suspect) {
-    prove meets_tolerance(marks, without(sightings, suspect), tolerance)
-    transform = accepted_transform(marks, leave_out(sightings, suspect))
-    return Fit { transform, misses: measure_misses(marks, sightings, transform), left_out: suspect }
-  }
-
-  // A reason to refuse the whole set comes before its misses.
-  _ = fit_landmarks(marks, sightings)
-  if pairs.size == fewest_to_check { fail Problem.needs_a_fifth(tolerance) }
-  fail Problem.no_suspect(tolerance)
+  suspect = try suspects.first()
+  prove meets_tolerance(marks, without(sightings, suspect), tolerance)
+  transform = accepted_transform(marks, leave_out(sightings, suspect))
+  Fit { transform, misses: measure_misses(marks, sightings, transform), left_out: suspect }
 }
 
 // Returns the fit to all of these, if they're enough to check it and it meets the tolerance.
@@ -73,7 +103,12 @@ fn close_fit(marks: Map<Label, Mark>, sightings: [Sighting], tolerance: Toleranc
 
   if sightings.size < fewest_to_check { return none }
   fit = fit_landmarks(marks, sightings) catch _ { return none }
-  if fit.misses.all(miss => miss.seen.is_within(tolerance, miss.predicted)) { fit } else { none }
+  proof misses_show_a_close_fit(marks, sightings, fit, tolerance)
+  if fit.misses_are_within(tolerance) { fit } else { none }
+}
+
+fn Fit.misses_are_within(self, tolerance: Tolerance) -> Bool {
+  @misses.all(miss => miss.seen.is_within(tolerance, miss.predicted))
 }
 
 // Every landmark is tried, since the largest miss often belongs to a good one.
