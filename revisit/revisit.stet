@@ -263,9 +263,9 @@ fn two_agree(was: [Sighting], now: [Sighting]) -> Bool {
 }
 
 // Fits the sightings to the landmarks' original positions, and stores nothing. The fit has to meet
-// the tolerance, if there is one, unless `any_miss` says to ignore it. If it doesn't, and just one
-// landmark explains why, that one is left out. Under a tolerance, the fit also mustn't stretch or
-// shrink the grid by more than 2%.
+// the tolerance, if there is one, unless `any_miss` says to ignore it. That limits its misses, and
+// it mustn't stretch or shrink the grid by more than 2%. If the misses are over, and just one
+// landmark explains why, that one is left out.
 pub fn Registry.fit(self, sightings: [Sighting], any_miss: Bool = false) -> Fit
     fails Problem | Refusal {
   claim succeeds == @accepts(sightings, any_miss)
@@ -283,7 +283,6 @@ pub fn Registry.fit(self, sightings: [Sighting], any_miss: Bool = false) -> Fit
     if @tolerance is some(tolerance) and not any_miss {
       meets_tolerance(@marks, without(sightings, result.left_out), tolerance)
         and result.left_out == sole_suspect(@marks, sightings, tolerance)
-        and keeps_lengths(result.transform.exact())
     } else {
       result.left_out is none
     }
@@ -302,25 +301,18 @@ pub fn Registry.fit(self, sightings: [Sighting], any_miss: Bool = false) -> Fit
     == (is_mirror_image(@marks, sightings)
       and (@tolerance is none or any_miss or sightings.size >= 4))
 
-  // The scales are judged last, and play no part in finding suspects.
   claim if @tolerance is some(tolerance) and not any_miss {
-    if fit_within(@marks, sightings, tolerance) fails reason {
-      fails reason
-    } else if fails {
-      fails Problem.stretched
-    }
+    if fit_within(@marks, sightings, tolerance) fails reason { fails reason }
   }
 
-  if @tolerance is some(tolerance) and not any_miss {
-    fit = fit_within(@marks, sightings, tolerance)
-    if not fitting.has_plausible_scales(fit.transform) { fail Problem.stretched }
-    proof every_miss_is_measured(self, sightings, fit)
-    fit
+  fit = if @tolerance is some(tolerance) and not any_miss {
+    fit_within(@marks, sightings, tolerance)
   } else {
-    fit = fit_landmarks(@marks, sightings)
-    proof every_miss_is_measured(self, sightings, fit)
-    fit
+    fit_landmarks(@marks, sightings)
   }
+
+  proof every_miss_is_measured(self, sightings, fit)
+  fit
 }
 
 // Predicts where a spot or a landmark is in the current load.

@@ -29,7 +29,7 @@ proof fn misses_show_a_close_fit(
   tolerance: Tolerance,
 ) {
   require sightings.size >= 4 and fit_landmarks(marks, sightings) returns whole and whole == fit
-  claim fit.misses_are_within(tolerance) == meets_tolerance(marks, sightings, tolerance)
+  claim fit.misses_are_within(tolerance) == has_close_fit(marks, sightings, tolerance)
 
   pairs = pairs_of(marks, sightings)
   prove every at, miss in fit.misses {

@@ -14,17 +14,35 @@ spec fn has_a_load(mark: Mark, reload_count: Int) -> Bool {
 // Whether these sightings should be accepted as a new fit.
 pub spec fn Registry.accepts(self, sightings: [Sighting], any_miss: Bool) -> Bool {
   if @tolerance is some(tolerance) and not any_miss {
-    kept = without(sightings, sole_suspect(@marks, sightings, tolerance))
-    (meets_tolerance(@marks, sightings, tolerance)
-        or can_leave_one_out(@marks, sightings, tolerance))
-      and keeps_lengths(fit_of(@marks, kept))
+    can_fit_within(@marks, sightings, tolerance)
   } else {
     can_fit(@marks, sightings)
   }
 }
 
-// Whether there are four or more, and they have a fit that misses none by more than the tolerance.
+// Whether all of these, or all but the sole suspect, have a close fit that keeps the grid's
+// lengths.
+spec fn can_fit_within(
+  marks: Map<Label, Mark>,
+  sightings: [Sighting],
+  tolerance: Tolerance,
+) -> Bool {
+  kept = without(sightings, sole_suspect(marks, sightings, tolerance))
+  (has_close_fit(marks, sightings, tolerance) or can_leave_one_out(marks, sightings, tolerance))
+    and keeps_lengths(fit_of(marks, kept))
+}
+
+// All that a tolerance asks of a new fit: that it's close, and changes no length by more than 2%.
 pub spec fn meets_tolerance(
+  marks: Map<Label, Mark>,
+  sightings: [Sighting],
+  tolerance: Tolerance,
+) -> Bool {
+  has_close_fit(marks, sightings, tolerance) and keeps_lengths(fit_of(marks, sightings))
+}
+
+// Whether there are four or more, and they have a fit that misses none by more than the tolerance.
+pub spec fn has_close_fit(
   marks: Map<Label, Mark>,
   sightings: [Sighting],
   tolerance: Tolerance,
@@ -59,14 +77,14 @@ spec fn gives_every_position(
   }
 }
 
-// The landmark to leave out, if the whole set doesn't meet the tolerance and has just one suspect.
+// The landmark to leave out, if the whole set has no close fit and just one suspect.
 pub spec fn sole_suspect(
   marks: Map<Label, Mark>,
   sightings: [Sighting],
   tolerance: Tolerance,
 ) -> Label? {
   suspects = suspects_of(marks, sightings, tolerance)
-  if suspects.size == 1 and not meets_tolerance(marks, sightings, tolerance) {
+  if suspects.size == 1 and not has_close_fit(marks, sightings, tolerance) {
     suspects[0]
   } else {
     none
@@ -84,7 +102,7 @@ pub spec fn suspects_of(
     .map(sighting => sighting.name)
 }
 
-// Whether the others meet the tolerance, and their fit misses this one by more.
+// Whether the others have a close fit, which misses this one by more than the tolerance.
 spec fn is_suspect(
   marks: Map<Label, Mark>,
   sightings: [Sighting],
@@ -92,7 +110,7 @@ spec fn is_suspect(
   tolerance: Tolerance,
 ) -> Bool {
   others = without(sightings, sighting.name)
-  meets_tolerance(marks, others, tolerance)
+  has_close_fit(marks, others, tolerance)
     and marks.get(sighting.name) is some(mark)
     and not comes_within(
       fit_of(marks, others),
@@ -159,14 +177,11 @@ pub spec fn keeps_spots_anchored(was: Registry, now: Registry) -> Bool {
   }
 }
 
-// Whether each load's sightings are either those that it had, or meet the tolerance that held with
-// a fit that keeps the grid's size and shape.
+// Whether each load's sightings are either those that it had, or meet the tolerance that held.
 pub spec fn new_fits_meet_tolerance(was: Registry, now: Registry) -> Bool {
   tolerance = was.tolerance else return true
   every at, sightings in now.reloads {
-    was.reloads.get(at) == sightings
-      or (meets_tolerance(now.marks, sightings, tolerance)
-        and keeps_lengths(fit_of(now.marks, sightings)))
+    was.reloads.get(at) == sightings or meets_tolerance(now.marks, sightings, tolerance)
   }
 }
 

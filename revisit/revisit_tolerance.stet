@@ -1,16 +1,40 @@
-// Fits landmarks under a tolerance, and leaves out the one that's wrong.
+// Fits landmarks under a tolerance: limits the misses and the scales, and leaves out the one
+// landmark that's wrong.
 part of revisit
 
 // Three landmarks always fit exactly, so it takes a fourth for the misses to mean anything.
 const fewest_to_check = 4
 
+// Returns a fit that meets the tolerance, and with it the 2% limit on the scales.
 fn fit_within(marks: Map<Label, Mark>, sightings: [Sighting], tolerance: Tolerance) -> Fit
     fails Problem | Refusal {
+  claim succeeds == can_fit_within(marks, sightings, tolerance)
+  claim if succeeds { result == fit_closely(marks, sightings, tolerance) }
+  claim if succeeds {
+    are_distinct_landmarks(marks, sightings)
+      and result.misses == measure_misses(marks, sightings, result.transform)
+  }
+
+  // The scales are judged last, and play no part in finding suspects.
+  claim if fit_closely(marks, sightings, tolerance) fails reason {
+    fails reason
+  } else if fails {
+    fails Problem.stretched
+  }
+
+  fit = fit_closely(marks, sightings, tolerance)
+  if not fitting.has_plausible_scales(fit.transform) { fail Problem.stretched }
+  fit
+}
+
+// Returns a close fit to all of the landmarks, or else to all but the sole suspect.
+fn fit_closely(marks: Map<Label, Mark>, sightings: [Sighting], tolerance: Tolerance) -> Fit
+    fails Problem | Refusal {
   claim succeeds
-    == (meets_tolerance(marks, sightings, tolerance)
+    == (has_close_fit(marks, sightings, tolerance)
       or can_leave_one_out(marks, sightings, tolerance))
   claim if succeeds {
-    meets_tolerance(marks, without(sightings, result.left_out), tolerance)
+    has_close_fit(marks, without(sightings, result.left_out), tolerance)
       and result.transform == fitting.fit(pair_up(marks, without(sightings, result.left_out)))
       and result.misses == measure_misses(marks, sightings, result.transform)
   }
@@ -29,7 +53,7 @@ fn fit_within(marks: Map<Label, Mark>, sightings: [Sighting], tolerance: Toleran
     fails Problem(given) and given == problem
   } else if sightings.size < 4 {
     fails Problem.too_few_to_check(sightings.size)
-  } else if meets_tolerance(marks, sightings, tolerance) {
+  } else if has_close_fit(marks, sightings, tolerance) {
     succeeds
   } else if fitting.is_mirrored(pairs_of(marks, sightings)) {
     fails Refusal.mirrored
@@ -78,7 +102,7 @@ fn fit_without_suspect(marks: Map<Label, Mark>, sightings: [Sighting], tolerance
   }
 
   claim if succeeds and result is some(fit) {
-    meets_tolerance(marks, without(sightings, fit.left_out), tolerance)
+    has_close_fit(marks, without(sightings, fit.left_out), tolerance)
       and fit.transform == fitting.fit(pair_up(marks, without(sightings, fit.left_out)))
       and fit.misses == measure_misses(marks, sightings, fit.transform)
   }
@@ -91,14 +115,15 @@ fn fit_without_suspect(marks: Map<Label, Mark>, sightings: [Sighting], tolerance
   suspects = find_suspects(marks, sightings, tolerance)
   if suspects.size > 1 { fail Problem.several_suspects(suspects) }
   suspect = try suspects.first()
-  prove meets_tolerance(marks, without(sightings, suspect), tolerance)
+  prove has_close_fit(marks, without(sightings, suspect), tolerance)
   transform = accepted_transform(marks, leave_out(sightings, suspect))
   Fit { transform, misses: measure_misses(marks, sightings, transform), left_out: suspect }
 }
 
-// Returns the fit to all of these, if they're enough to check it and it meets the tolerance.
+// Returns the fit to all of these, if they're enough to check it and it misses none by more than
+// the tolerance.
 fn close_fit(marks: Map<Label, Mark>, sightings: [Sighting], tolerance: Tolerance) -> Fit? {
-  claim (result is not none) == meets_tolerance(marks, sightings, tolerance)
+  claim (result is not none) == has_close_fit(marks, sightings, tolerance)
   claim if result is some(close) { close == fit_landmarks(marks, sightings) }
 
   if sightings.size < fewest_to_check { return none }
