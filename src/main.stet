@@ -16,32 +16,32 @@ claim never uses files except [files.read, io.save_new, change_registry]
 data Options { file: cli.File, command: Command }
 
 type Command =
-  | new                        // start a registry for a grid
-  | landmark(Note)             // note a landmark, before the first reload
-  | spot(Note)                 // note a spot where it is now
-  | reload(Found)              // start a new load, given where the landmarks are now
-  | refit(Found, Override)     // replace this load's fit, if the grid hasn't moved since
-  | undo                       // take back the latest reload, unless a spot was noted since
-  | tolerance(Limit)           // print the largest miss that's accepted, or set it to D or off
+  | new  // start a registry for a grid
+  | landmark(Note)  // note a landmark, before the first reload
+  | spot(Note)  // note a spot where it is now
+  | reload(FitArguments)  // start a new load, given where the landmarks are now
+  | refit(FitArguments, RefitOptions)  // replace this load's fit, if the grid hasn't moved since
+  | undo  // take back the latest reload, unless a spot was noted since
+  | tolerance(ToleranceArguments)  // print the largest miss that's accepted, or set it to D or off
   | locate(names: List<Text>)  // predict where these marks, or all of them, are now
-  | list                       // print every mark as it was noted
+  | list  // print every mark as it was noted
 
 data Note { name: Label, square: Label, x: Microns, y: Microns }
-data Limit { operand: ToleranceOperand? }
+data ToleranceArguments { operand: ToleranceOperand? }
 
-data Found {
+data FitArguments {
   landmarks: List<SightingOperand>,
   any_miss: Bool,  // ignore the tolerance for this fit
 }
 
-data Override {
+data RefitOptions {
   unmoved: Bool,  // the grid hasn't moved, though the positions suggest that it has
 }
 
 Options is cli.Cli { file as "FILE", command as "COMMAND" }
 Note is cli.Cli { name as "NAME", square as "SQUARE", x as "X", y as "Y" }
-Found is cli.Cli { landmarks as "NAME=X,Y" }
-Limit is cli.Cli { operand as "D" }
+FitArguments is cli.Cli { landmarks as "NAME=X,Y" }
+ToleranceArguments is cli.Cli { operand as "D" }
 
 data SightingOperand { sighting: Sighting }
 
@@ -79,7 +79,7 @@ ToleranceOperand is FromText {
   }
 }
 
-fn Found.sightings(self) -> List<Sighting> { @landmarks.map(operand => operand.sighting) }
+fn FitArguments.sightings(self) -> List<Sighting> { @landmarks.map(operand => operand.sighting) }
 
 // The grid has probably moved, but a refusal stores nothing, so the registry is still in `load`.
 data RefusedReload { reason: Text, load: Int }
@@ -89,7 +89,7 @@ fn run(file: Path, command: Command) -> Text {
   // Only `--unmoved` lets a command cut a spot off from the sightings of its load.
   claim before encode(now) {
     command is :new
-      or (command is :refit(_, override) and override.unmoved)
+      or (command is :refit(_, options) and options.unmoved)
       or (last Registry.from_json(_) returned was and revisit.keeps_spots_anchored(was, now))
   }
 
@@ -107,7 +107,7 @@ fn run(file: Path, command: Command) -> Text {
   // Only `--any-miss` lets a command store a fit that doesn't meet the tolerance and its 2% limit.
   claim before encode(now) {
     command is :new
-      or (command is :reload(found) | :refit(found, _) and found.any_miss)
+      or (command is :reload(arguments) | :refit(arguments, _) and arguments.any_miss)
       or (last Registry.from_json(_) returned was and revisit.new_fits_meet_tolerance(was, now))
   }
 
@@ -118,15 +118,15 @@ fn run(file: Path, command: Command) -> Text {
     }
     :landmark(note) => add(file, :landmark, note)
     :spot(note) => add(file, :spot, note)
-    :reload(found) => change_registry(file, (edit registry) => {
-      fit = registry.reload(found.sightings(), found.any_miss) catch reason {
+    :reload(arguments) => change_registry(file, (edit registry) => {
+      fit = registry.reload(arguments.sightings(), arguments.any_miss) catch reason {
         fail RefusedReload { reason: "{reason}", load: registry.load() }
       }
 
       report.fit(fit, registry.load())
     })
-    :refit(found, override) => change_registry(file, (edit registry) => {
-      fit = registry.refit(found.sightings(), override.unmoved, found.any_miss)
+    :refit(arguments, options) => change_registry(file, (edit registry) => {
+      fit = registry.refit(arguments.sightings(), options.unmoved, arguments.any_miss)
       report.fit(fit, registry.load())
     })
     :undo => change_registry(file, (edit registry) => {
@@ -135,7 +135,7 @@ fn run(file: Path, command: Command) -> Text {
       dropped = latest else panic("an accepted undo drops a reload")
       report.undo(dropped.map(sighting => SightingOperand { sighting }.text()), registry.load())
     })
-    :tolerance(limit) => match limit.operand {
+    :tolerance(arguments) => match arguments.operand {
       some(operand) => change_registry(file, (edit registry) => {
         registry.set_tolerance(operand.tolerance)
         tolerance_line(registry)
