@@ -46,9 +46,7 @@ ToleranceArguments is cli.Cli { operand as "D" }
 data SightingOperand { sighting: Sighting }
 
 SightingOperand is Shown {
-  fn text(self) -> Text {
-    "{@sighting.name}={@sighting.position.x},{@sighting.position.y}"
-  }
+  fn text(self) -> Text { report.sighting_operand(@sighting) }
 }
 
 SightingOperand is FromText {
@@ -65,9 +63,7 @@ SightingOperand is FromText {
 data ToleranceOperand { tolerance: Tolerance? }
 
 ToleranceOperand is Shown {
-  fn text(self) -> Text {
-    if @tolerance is some(tolerance) { "{tolerance}" } else { "off" }
-  }
+  fn text(self) -> Text { report.tolerance_operand(@tolerance) }
 }
 
 ToleranceOperand is FromText {
@@ -130,32 +126,26 @@ fn run(file: Path, command: Command) -> Text {
       report.fit(fit, registry.load())
     })
     :undo => change_registry(file, (edit registry) => {
-      latest = copy registry.reloads.last()
+      dropped = report.current_sightings(registry)
       registry.undo()
-      dropped = latest else panic("an accepted undo drops a reload")
-      report.undo(dropped.map(sighting => SightingOperand { sighting }.text()), registry.load())
+      report.undo(dropped, registry.load())
     })
     :tolerance(arguments) => match arguments.operand {
       some(operand) => change_registry(file, (edit registry) => {
         registry.set_tolerance(operand.tolerance)
-        tolerance_line(registry)
+        report.tolerance(registry)
       })
-      none => tolerance_line(Registry.from_json(io.read(file)))
+      none => report.tolerance(Registry.from_json(io.read(file)))
     }
     :locate(names) => report.locations(Registry.from_json(io.read(file)), names)
     :list => report.marks(Registry.from_json(io.read(file)))
   }
 }
 
-fn tolerance_line(registry: Registry) -> Text {
-  operand = ToleranceOperand { tolerance: registry.tolerance }
-  "tolerance {operand}\n"
-}
-
 fn add(file: Path, kind: Kind, note: Note) -> Text {
   change_registry(file, (edit registry) => {
     registry.add(kind, note.name, note.square, Point { x: note.x, y: note.y })
-    "{kind.name} noted in load {registry.load()}\n"
+    report.noted(kind, registry.load())
   })
 }
 

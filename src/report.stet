@@ -1,7 +1,9 @@
 // What the command prints.
 import printf
-import revisit { Fit, Registry }
+import revisit { Fit, Kind, Registry, Sighting, Tolerance }
 import unicode
+
+pub fn noted(kind: Kind, load: Int) -> Text { "{kind.name} noted in load {load}\n" }
 
 pub fn marks(registry: Registry) -> Text {
   var rows: List<List<Text>> = [["name", "kind", "square", "x", "y", "load"]]
@@ -49,9 +51,28 @@ pub fn fit(accepted: Fit, load: Int) -> Text {
   text
 }
 
-// `dropped` has the operands that would make that reload again.
-pub fn undo(dropped: [Text], load: Int) -> Text {
+// The operands that would make the latest reload again. The first load has none.
+pub fn current_sightings(registry: Registry) -> Text {
+  sightings = registry.reloads.last() else return ""
+  printf.replace_control_chars(sightings.map(sighting_operand).join(" "))
+}
+
+// `dropped` is what `current_sightings` gave before the undo.
+pub fn undo(dropped: Str, load: Int) -> Text {
   var text = "back in load {load}\n"
-  text += "Dropped: {printf.replace_control_chars(dropped.join(" "))}\n"
+  text += "Dropped: {dropped}\n"
   text + "If the grid has moved since load {load}, note nothing until a reload is accepted.\n"
+}
+
+pub fn tolerance(registry: Registry) -> Text {
+  "tolerance {tolerance_operand(registry.tolerance)}\n"
+}
+
+// These two show a value just as it's typed on the command line.
+pub fn sighting_operand(sighting: Sighting) -> Text {
+  "{sighting.name}={sighting.position.x},{sighting.position.y}"
+}
+
+pub fn tolerance_operand(setting: Tolerance?) -> Text {
+  if setting is some(largest_miss) { "{largest_miss}" } else { "off" }
 }
