@@ -77,7 +77,7 @@ ToleranceOperand is FromText {
 
 fn FitArguments.sightings(self) -> List<Sighting> { @landmarks.map(operand => operand.sighting) }
 
-// The grid has probably moved, but a refusal stores nothing, so the registry is still in `load`.
+// Carries the load that the registry is still in out to `main`, for its warning.
 data RefusedReload { reason: Text, load: Int }
 
 // Returns what to print.
@@ -171,40 +171,47 @@ fn change_registry<E>(file: Path, change: pure fn(edit Registry) -> Text fails E
 
 fn encode(registry: Registry) -> List<u8> { concat([json.pretty(registry.to_json()), "\n"]) }
 
-fn report_error(exit_code: u8, message: Str) -> u8 {
-  io.report(exit_code, "revisit: {system.unquoted_line(message)}")
-}
+// How a run ended. `still_in` is the registry's load, if a reload was refused.
+data Outcome { exit_code: u8, still_in: Int? = none }
 
 fn main() -> u8 {
-  exit_code = run_command_line()
+  outcome = run_command_line()
+  if not is_failed_reload(outcome) { return outcome.exit_code }
 
-  // This looks at the arguments themselves, since a bad FILE stops them from being parsed.
-  if exit_code == 2 and Env.args() is [_, command, ..] and command == "reload" {
-    return report_error(2, "no reload was made: note nothing until a reload is accepted")
-  }
-
-  exit_code
+  // The grid has probably moved, but nothing was stored, so a new mark would count in the old load.
+  report_error(outcome.exit_code, report.failed_reload(outcome.still_in))
 }
 
-// Returns the exit code.
-fn run_command_line() -> u8 {
-  options = cli.read<Options>("revisit") catch e { return cli.report(e) }
+// This looks at the arguments themselves too, since a bad FILE stops them from being parsed.
+fn is_failed_reload(outcome: Outcome) -> Bool {
+  outcome.still_in is not none
+    or (outcome.exit_code == 2 and Env.args() is [_, command, ..] and command == "reload")
+}
+
+fn run_command_line() -> Outcome {
+  options = cli.read<Options>("revisit") catch e { return Outcome { exit_code: cli.report(e) } }
   output = run(options.file.path(), options.command) catch failure {
     return match failure {
-      revisit.Problem(problem) => report_error(1, "refused: {problem}")
-      revisit.Refusal(refusal) => report_error(1, "refused: {refusal}")
-      RefusedReload(refused) => {
-        _ = report_error(1, "refused: {refused.reason}")
-        report_error(1, "still in load {refused.load}: note nothing until a reload is accepted")
+      revisit.Problem(problem) => failed(1, report.refusal("{problem}"))
+      revisit.Refusal(refusal) => failed(1, report.refusal("{refusal}"))
+      RefusedReload(refused) => Outcome {
+        ..failed(1, report.refusal(refused.reason)),
+        still_in: refused.load,
       }
-      revisit.Damaged(damage) => report_error(2, "{damage}")
-      io.Error(e) => report_error(2, "{e}")
+      revisit.Damaged(damage) => failed(2, "{damage}")
+      io.Error(e) => failed(2, "{e}")
     }
   }
 
-  io.with_stdout(print => print(output)) catch e {
-    return report_error(3, "the command was carried out, but its output was lost: {e}")
-  }
+  io.with_stdout(print => print(output)) catch e { return failed(3, report.lost_output("{e}")) }
+  Outcome { exit_code: 0 }
+}
 
-  0
+// Prints the message, and returns the outcome of a run that ends with it.
+fn failed(exit_code: u8, message: Str) -> Outcome {
+  Outcome { exit_code: report_error(exit_code, message) }
+}
+
+fn report_error(exit_code: u8, message: Str) -> u8 {
+  io.report(exit_code, "revisit: {system.unquoted_line(message)}")
 }

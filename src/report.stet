@@ -3,6 +3,9 @@ import printf
 import revisit { Fit, Kind, Registry, Sighting, Tolerance }
 import unicode
 
+// The advice for whenever the grid may not be in the load that the registry is in.
+const note_nothing = "note nothing until a reload is accepted"
+
 pub fn noted(kind: Kind, load: Int) -> Text { "{kind.name} noted in load {load}\n" }
 
 pub fn marks(registry: Registry) -> Text {
@@ -61,7 +64,7 @@ pub fn current_sightings(registry: Registry) -> Text {
 pub fn undo(dropped: Str, load: Int) -> Text {
   var text = "back in load {load}\n"
   text += "Dropped: {dropped}\n"
-  text + "If the grid has moved since load {load}, note nothing until a reload is accepted.\n"
+  text + "If the grid has moved since load {load}, {note_nothing}.\n"
 }
 
 pub fn tolerance(registry: Registry) -> Text {
@@ -75,4 +78,17 @@ pub fn sighting_operand(sighting: Sighting) -> Text {
 
 pub fn tolerance_operand(setting: Tolerance?) -> Text {
   if setting is some(largest_miss) { "{largest_miss}" } else { "off" }
+}
+
+// The rest are lines for standard error.
+pub fn refusal(reason: Str) -> Text { "refused: {reason}" }
+
+// `still_in` is the registry's load, if the reload got as far as being refused.
+pub fn failed_reload(still_in: Int?) -> Text {
+  load = still_in else return "no reload was made: {note_nothing}"
+  "still in load {load}: {note_nothing}"
+}
+
+pub fn lost_output(reason: Str) -> Text {
+  "the command was carried out, but its output was lost: {reason}"
 }
