@@ -2,7 +2,7 @@
 // neither the fit nor a refusal depends on rounding, or on how far the grid is from the origin.
 pub module
 
-part fitting_lemmas, fitting_moves, fitting_scales, fitting_widths
+part fitting_forms, fitting_lemmas, fitting_moves, fitting_scales, fitting_widths
 
 import big { Integer }
 import ./geometry { Affine, AffineRow, Point, Row, Transform, determinant }

@@ -117,25 +117,12 @@ proof fn a_turn_keeps_the_width(pairs: [Pair], move: Affine) {
   claim is_straight(pairs, :seen_x, :seen_y) == is_straight(pairs, :original_x, :original_y)
 
   d = move.denominator
-  a = move.x.per_x
-  b = move.x.per_y
-  xx = exact_scatter(pairs, :original_x, :original_x)
-  xy = exact_scatter(pairs, :original_x, :original_y)
-  yy = exact_scatter(pairs, :original_y, :original_y)
   twice_moved_scatter(pairs, move.x, move.x, d, :seen_x, :seen_x)
   twice_moved_scatter(pairs, move.x, move.y, d, :seen_x, :seen_y)
   twice_moved_scatter(pairs, move.y, move.y, d, :seen_y, :seen_y)
-  turning_keeps_the_ratio(
-    Scatter { xx, xy, yy },
-    Scatter {
-      xx: exact_scatter(pairs, :seen_x, :seen_x),
-      xy: exact_scatter(pairs, :seen_x, :seen_y),
-      yy: exact_scatter(pairs, :seen_y, :seen_y),
-    },
-    a,
-    b,
-    d * d,
-  )
+  was = scatter_of(pairs, :original_x, :original_y)
+  now = scatter_of(pairs, :seen_x, :seen_y)
+  turning_keeps_the_ratio(was, now, move.x.per_x, move.x.per_y, d * d)
 }
 
 proof fn twice_moved_scatter(
@@ -158,29 +145,4 @@ proof fn twice_moved_scatter(
   scatter_is_symmetric(pairs, u, :original_x)
   scatter_is_symmetric(pairs, u, :original_y)
   scatter_is_symmetric(pairs, :original_x, :original_y)
-}
-
-spec data Scatter { xx: Int, xy: Int, yy: Int }
-
-spec fn Scatter.sum(self) -> Int { @xx + @yy }
-spec fn Scatter.product(self) -> Int { @xx * @yy - squared(@xy) }
-
-// `now` is `was` with its axes turned to (a, b) and (-b, a), and then divided by `scale`.
-proof fn turning_keeps_the_ratio(was: Scatter, now: Scatter, a: Int, b: Int, scale: Int) {
-  require scale > 0 and a * a + b * b > 0
-  require scale * now.xx == a * a * was.xx + 2 * a * b * was.xy + b * b * was.yy
-  require scale * now.xy == a * b * (was.yy - was.xx) + (a * a - b * b) * was.xy
-  require scale * now.yy == b * b * was.xx - 2 * a * b * was.xy + a * a * was.yy
-  claim is_twenty_to_one(now.sum(), now.product()) == is_twenty_to_one(was.sum(), was.product())
-
-  length = a * a + b * b
-  prove scale * now.sum() == length * was.sum()
-  prove squared(scale) * now.product() == squared(length) * was.product()
-  scaling_keeps_the_ratio(now.sum(), now.product(), scale)
-  scaling_keeps_the_ratio(was.sum(), was.product(), length)
-}
-
-proof fn scaling_keeps_the_ratio(sum: Int, product: Int, scale: Int) {
-  require scale > 0
-  claim is_twenty_to_one(scale * sum, squared(scale) * product) == is_twenty_to_one(sum, product)
 }

@@ -27,7 +27,8 @@ pub fn has_plausible_scales(transform: Transform) -> Bool {
 
 // Whether xx u^2 + 2 xy u v + yy v^2 is at least 0 for every u and v.
 fn is_never_negative(xx: Integer, xy: Integer, yy: Integer) -> Bool {
-  claim result == Scatter { xx: xx.value(), xy: xy.value(), yy: yy.value() }.has_no_negative_part()
+  claim result
+    == QuadraticForm { xx: xx.value(), xy: xy.value(), yy: yy.value() }.has_no_negative_part()
 
   xx.sign() >= 0 and yy.sign() >= 0 and determinant(xx, xy, xy, yy).sign() >= 0
 }
@@ -54,29 +55,12 @@ spec fn new_length(map: Affine, step: Direction) -> Int {
 }
 
 // How far a step's new squared length is above `percent` of its old one.
-spec fn margin(map: Affine, percent: Int) -> Scatter {
+spec fn margin(map: Affine, percent: Int) -> QuadraticForm {
   limit = squared(percent) * squared(map.denominator)
-  Scatter {
+  QuadraticForm {
     xx: 10_000 * (squared(map.x.per_x) + squared(map.y.per_x)) - limit,
     xy: 10_000 * (map.x.per_x * map.x.per_y + map.y.per_x * map.y.per_y),
     yy: 10_000 * (squared(map.x.per_y) + squared(map.y.per_y)) - limit,
-  }
-}
-
-spec fn Scatter.negated(self) -> Scatter { Scatter { xx: -@xx, xy: -@xy, yy: -@yy } }
-
-spec fn Scatter.has_no_negative_part(self) -> Bool { @xx >= 0 and @yy >= 0 and @product() >= 0 }
-
-// A direction in which it's negative, if there is one.
-spec fn Scatter.negative_direction(self) -> Direction {
-  if @xx < 0 {
-    Direction { x: 1, y: 0 }
-  } else if @yy < 0 {
-    Direction { x: 0, y: 1 }
-  } else if @xx > 0 {
-    Direction { x: @xy, y: -@xx }
-  } else {
-    Direction { x: @yy + 1, y: -@xy }
   }
 }
 
@@ -109,29 +93,4 @@ proof fn margins_along(map: Affine, step: Direction) {
     == squared(100) * new_length(map, step) - squared(98) * old_length(map, step)
   claim margin(map, 102).negated().along(step)
     == squared(102) * old_length(map, step) - squared(100) * new_length(map, step)
-}
-
-proof fn negative_somewhere(shape: Scatter) {
-  require not shape.has_no_negative_part()
-  claim shape.along(shape.negative_direction()) < 0
-
-  if shape.xx > 0 and shape.yy >= 0 {
-    prove shape.along(shape.negative_direction()) == shape.xx * shape.product()
-  } else if shape.xx == 0 and shape.yy >= 0 {
-    prove shape.along(shape.negative_direction()) == (shape.yy + 2) * shape.product()
-  }
-}
-
-proof fn negative_nowhere(shape: Scatter, to: Direction) {
-  require shape.has_no_negative_part()
-  claim shape.along(to) >= 0
-
-  if shape.xx > 0 {
-    prove shape.xx * shape.along(to)
-      == squared(shape.xx * to.x + shape.xy * to.y) + shape.product() * squared(to.y)
-    prove squared(shape.xx * to.x + shape.xy * to.y) >= 0
-    prove shape.product() * squared(to.y) >= 0
-  } else {
-    prove shape.xy == 0
-  }
 }

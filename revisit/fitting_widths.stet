@@ -2,8 +2,6 @@
 // along a line and across it. That's 400 to 1 in variances.
 part of fitting
 
-pub spec data Direction { x: Int, y: Int }
-
 // The variance in a direction, times the squares of its length and of the number of pairs.
 spec fn variance(pairs: [Pair], x: Column, y: Column, along: Direction) -> Int {
   pairs.size * pairs.sum(pair => squared(projection(pair, x, y, along)))
@@ -13,8 +11,6 @@ spec fn variance(pairs: [Pair], x: Column, y: Column, along: Direction) -> Int {
 spec fn projection(pair: Pair, x: Column, y: Column, along: Direction) -> Int {
   along.x * pair.nanometers(x) + along.y * pair.nanometers(y)
 }
-
-spec fn Direction.across(self) -> Direction { Direction { x: -@y, y: @x } }
 
 // Whether the variance along a direction is at least `ratio` times that across it.
 spec fn is_long(pairs: [Pair], x: Column, y: Column, along: Direction, ratio: Int) -> Bool {
@@ -53,18 +49,6 @@ pub proof fn only_near_a_line_is_in_line(pairs: [Pair]) {
   if is_straight(pairs, :seen_x, :seen_y) { straight_is_long(pairs, :seen_x, :seen_y) }
 }
 
-spec fn scatter_of(pairs: [Pair], x: Column, y: Column) -> Scatter {
-  Scatter {
-    xx: exact_scatter(pairs, x, x),
-    xy: exact_scatter(pairs, x, y),
-    yy: exact_scatter(pairs, y, y),
-  }
-}
-
-spec fn Scatter.along(self, to: Direction) -> Int {
-  to.x * to.x * @xx + 2 * to.x * to.y * @xy + to.y * to.y * @yy
-}
-
 proof fn long_is_straight(pairs: [Pair], x: Column, y: Column, along: Direction) {
   require is_long(pairs, x, y, along, 400)
   claim is_straight(pairs, x, y)
@@ -74,7 +58,7 @@ proof fn long_is_straight(pairs: [Pair], x: Column, y: Column, along: Direction)
   long_scatter_is_straight(scatter_of(pairs, x, y), along)
 }
 
-proof fn long_scatter_is_straight(shape: Scatter, to: Direction) {
+proof fn long_scatter_is_straight(shape: QuadraticForm, to: Direction) {
   require to.x != 0 or to.y != 0
   require shape.along(to) >= 400 * shape.along(to.across()) >= 0
   claim is_twenty_to_one(shape.sum(), shape.product())
@@ -82,13 +66,13 @@ proof fn long_scatter_is_straight(shape: Scatter, to: Direction) {
   length = shape.along(to)
   width = shape.along(to.across())
   skew = to.x * to.y * (shape.yy - shape.xx) + (to.x * to.x - to.y * to.y) * shape.xy
-  turned = Scatter { xx: length, xy: skew, yy: width }
+  turned = QuadraticForm { xx: length, xy: skew, yy: width }
   prove to.x * to.x + to.y * to.y > 0
   turning_keeps_the_ratio(shape, turned, to.x, to.y, 1)
   long_axes_are_straight(turned)
 }
 
-proof fn long_axes_are_straight(shape: Scatter) {
+proof fn long_axes_are_straight(shape: QuadraticForm) {
   require shape.xx >= 400 * shape.yy >= 0
   claim is_twenty_to_one(shape.sum(), shape.product())
 
@@ -117,13 +101,13 @@ proof fn straight_is_long(pairs: [Pair], x: Column, y: Column) {
   if shape.xx >= shape.yy {
     longer_column_is_long(shape)
   } else {
-    longer_column_is_long(Scatter { xx: shape.yy, xy: shape.xy, yy: shape.xx })
+    longer_column_is_long(QuadraticForm { xx: shape.yy, xy: shape.xy, yy: shape.xx })
   }
 
   prove is_long(pairs, x, y, along, 399)
 }
 
-proof fn longer_column_is_long(shape: Scatter) {
+proof fn longer_column_is_long(shape: QuadraticForm) {
   require shape.xx >= shape.yy >= 0 and is_twenty_to_one(shape.sum(), shape.product())
 
   spec column = Direction { x: shape.xx, y: shape.xy }
