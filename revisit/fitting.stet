@@ -76,21 +76,6 @@ pub fn implies_a_mirror(pairs: [Pair]) -> Bool {
   false
 }
 
-// Landmarks on any line a x + b y = c are refused, whether they were on it at first or are now.
-pub proof fn a_line_is_refused(pairs: [Pair], a: Int, b: Int, c: Int) {
-  require a != 0 or b != 0
-  require (every pair in pairs { a * pair.original.x.units + b * pair.original.y.units == c })
-    or (every pair in pairs { a * pair.seen.x.units + b * pair.seen.y.units == c })
-
-  claim not (fit(pairs) succeeds)
-
-  if every pair in pairs { a * pair.original.x.units + b * pair.original.y.units == c } {
-    a_line_is_straight(pairs, :original_x, :original_y, a, b, c)
-  } else {
-    a_line_is_straight(pairs, :seen_x, :seen_y, a, b, c)
-  }
-}
-
 // Whether there's no reason to refuse these landmarks.
 pub spec fn are_good(pairs: [Pair]) -> Bool {
   claim if result { best_fit(pairs).denominator > 0 }

@@ -114,40 +114,3 @@ proof fn normal_equations_are_best(best: Transform, other: Transform, pairs: [Pa
   prove squared_misses(other, pairs)
     == squared_residuals(other.x, e, pairs, :seen_x) + squared_residuals(other.y, e, pairs, :seen_y)
 }
-
-proof fn sums_on_a_line(pairs: [Pair], x: Column, y: Column, a: Int, b: Int, c: Int) {
-  require every pair in pairs { a * pair.nanometers(x) + b * pair.nanometers(y) == c }
-  claim a * exact_total(pairs, x) + b * exact_total(pairs, y) == c * pairs.size
-  claim a * exact_products(pairs, x, x) + b * exact_products(pairs, x, y)
-    == c * exact_total(pairs, x)
-  claim a * exact_products(pairs, x, y) + b * exact_products(pairs, y, y)
-    == c * exact_total(pairs, y)
-
-  if pairs.last() is some(last) {
-    sums_on_a_line(pairs[..pairs.size - 1], x, y, a, b, c)
-    prove a * last.nanometers(x) + b * last.nanometers(y) == c
-  }
-}
-
-proof fn a_line_is_straight(pairs: [Pair], x: Column, y: Column, a: Int, b: Int, c: Int) {
-  require a != 0 or b != 0
-  require every pair in pairs { a * pair.nanometers(x) + b * pair.nanometers(y) == c }
-  claim is_straight(pairs, x, y)
-
-  xx = exact_scatter(pairs, x, x)
-  xy = exact_scatter(pairs, x, y)
-  yy = exact_scatter(pairs, y, y)
-  sums_on_a_line(pairs, x, y, a, b, c)
-  prove a * xx + b * xy == 0
-  prove a * xy + b * yy == 0
-  singular(xx, xy, yy, a, b)
-}
-
-// A matrix that takes a nonzero vector to zero has a determinant of zero.
-proof fn singular(xx: Int, xy: Int, yy: Int, a: Int, b: Int) {
-  require (a != 0 or b != 0) and a * xx + b * xy == 0 and a * xy + b * yy == 0
-  claim xx * yy == xy * xy
-
-  prove a * (xx * yy - xy * xy) == 0
-  prove b * (xx * yy - xy * xy) == 0
-}

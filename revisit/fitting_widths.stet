@@ -31,6 +31,25 @@ pub proof fn near_a_line_is_refused(pairs: [Pair], along: Direction) {
   }
 }
 
+// Landmarks on any line a x + b y = c are refused, whether they were on it at first or are now.
+pub proof fn a_line_is_refused(pairs: [Pair], a: Int, b: Int, c: Int) {
+  require a != 0 or b != 0
+  require (every pair in pairs { a * pair.original.x.units + b * pair.original.y.units == c })
+    or (every pair in pairs { a * pair.seen.x.units + b * pair.seen.y.units == c })
+
+  claim not (fit(pairs) succeeds)
+
+  // They don't vary at all across the line, which is the extreme case of being near it.
+  along = Direction { x: b, y: -a }
+  if every pair in pairs { a * pair.original.x.units + b * pair.original.y.units == c } {
+    a_line_is_long(pairs, :original_x, :original_y, along, c)
+  } else {
+    a_line_is_long(pairs, :seen_x, :seen_y, along, c)
+  }
+
+  near_a_line_is_refused(pairs, along)
+}
+
 // Landmarks are only said to be in line if they're at least 19.97 to 1 along some line. It isn't
 // quite 20, since the best line's slope may be irrational, and a Direction's can't be.
 pub proof fn only_near_a_line_is_in_line(pairs: [Pair]) {
@@ -47,6 +66,18 @@ pub proof fn only_near_a_line_is_in_line(pairs: [Pair]) {
   }
 
   if is_straight(pairs, :seen_x, :seen_y) { straight_is_long(pairs, :seen_x, :seen_y) }
+}
+
+proof fn a_line_is_long(pairs: [Pair], x: Column, y: Column, along: Direction, c: Int) {
+  require along.x != 0 or along.y != 0
+  require every pair in pairs { projection(pair, x, y, along.across()) == c }
+  claim is_long(pairs, x, y, along, 400)
+
+  prove pairs.sum(pair => projection(pair, x, y, along.across())) == pairs.size * c
+  prove pairs.sum(pair => squared(projection(pair, x, y, along.across())))
+    == pairs.size * squared(c)
+
+  variance_from_scatter(pairs, x, y, along)
 }
 
 proof fn long_is_straight(pairs: [Pair], x: Column, y: Column, along: Direction) {
