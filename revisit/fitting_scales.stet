@@ -1,9 +1,9 @@
 // How much a fit stretches or shrinks the grid.
 part of fitting
 
-// The range of a plausible scale, in percent.
-const least_scale = 98
-const most_scale = 102
+// The range of a plausible scale.
+const least_scale_percent = 98
+const most_scale_percent = 102
 
 // Whether both of the transform's scales are in that range. Unlike `Transform.motion`, it's exact.
 pub fn has_plausible_scales(transform: Transform) -> Bool {
@@ -18,8 +18,8 @@ pub fn has_plausible_scales(transform: Transform) -> Bool {
   yy = x.per_y.mul(x.per_y).add(y.per_y.mul(y.per_y)).mul_int(100 * 100)
   unit = transform.denominator.mul(transform.denominator)
 
-  least = unit.mul_int(least_scale * least_scale)
-  most = unit.mul_int(most_scale * most_scale)
+  least = unit.mul_int(least_scale_percent * least_scale_percent)
+  most = unit.mul_int(most_scale_percent * most_scale_percent)
   proof lengths_from_margins(transform.exact())
   is_never_negative(xx.sub(least), xy, yy.sub(least))
     and is_never_negative(most.sub(xx), xy.neg(), most.sub(yy))
