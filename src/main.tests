@@ -3,6 +3,38 @@ import server/scenarios {
   CommandResult, check_all_or_nothing, check_concurrent, read_file, run_command, write_file,
 }
 
+// Sightings and messages that several tests use.
+
+const fold_is_wrong =
+  "tear=40,-15 dust=40,785 crack=-760,-15 fold=-675,785 pit=-360,385 hole=-1060,285"
+
+const turned_reload = "grid reload tear=40,-15 dust=40,785 crack=-760,-15 fold=-760,785"
+
+const turned =
+  "tear=40.000,-15.000 dust=40.000,785.000 crack=-760.000,-15.000 fold=-760.000,785.000"
+
+const refit = "grid refit a=7,0 b=107,0 d=7,100"
+
+const mirrored = "the landmarks imply a mirror image: did the grid go in upside down?"
+
+const needs_a_fifth =
+  "the misses are over 5.000, and it takes a fifth landmark to tell which is wrong"
+
+const stretched =
+  "this fit stretches or shrinks the grid by more than 2%: check the sightings, or use --any-miss"
+
+const seems_moved =
+  "refused: the grid seems to have moved: use reload, or refit --unmoved if it hasn't"
+
+const no_reload = "revisit: no reload was made: note nothing until a reload is accepted"
+
+// The line that follows a refused reload.
+fn still_in(load: Int) -> Text {
+  "revisit: still in load {load}: note nothing until a reload is accepted"
+}
+
+// The grids that the tests start from.
+
 // Runs a scene on a machine where the file `grid` has four landmarks and a spot.
 fn with_grid(scene: fn()) {
   var grid = Registry.new()
@@ -20,6 +52,27 @@ fn with_reloaded_grid(scene: fn()) {
     expect run_command("grid reload a=0,0 b=0,-100 d=100,0").exit_code == 0
     scene()
   })
+}
+
+// Runs a scene on a machine where these commands have been run on a new `grid`.
+fn with_commands(commands: [Str], scene: fn()) {
+  scenarios.run(main, autostart: false, files: [("grid", Registry.new().to_json())], () => {
+    for command in commands { expect run_command("grid {command}").exit_code == 0 }
+    scene()
+  })
+}
+
+// Runs a scene on a machine where `grid` has four corners and a spot, and then these commands.
+fn with_corners(commands: [Str], scene: fn()) {
+  start: List<Str> = [
+    "landmark tear A1 0 0",
+    "landmark dust A9 800 0",
+    "landmark crack J1 0 800",
+    "landmark fold J9 800 800",
+    "spot cell D3 250 310.5",
+  ]
+
+  with_commands(start + commands, scene)
 }
 
 // Runs a scene on a machine where `grid` is in its second load, in which a spot has been noted.
@@ -56,34 +109,95 @@ fn with_tolerance(scene: fn()) {
   )
 }
 
-// Runs a scene on a machine where `grid` has four corners and a spot, and then these commands.
-fn with_corners(commands: [Str], scene: fn()) {
-  start: List<Str> = [
-    "landmark tear A1 0 0",
-    "landmark dust A9 800 0",
-    "landmark crack J1 0 800",
-    "landmark fold J9 800 800",
-    "spot cell D3 250 310.5",
-  ]
-
-  with_commands(start + commands, scene)
-}
-
-// Runs a scene on a machine where these commands have been run on a new `grid`.
-fn with_commands(commands: [Str], scene: fn()) {
-  scenarios.run(main, autostart: false, files: [("grid", Registry.new().to_json())], () => {
-    for command in commands { expect run_command("grid {command}").exit_code == 0 }
-    scene()
-  })
-}
+// What the tests expect.
 
 fn printed(lines: [Str]) -> CommandResult { CommandResult { stdout: lines.join("\n") + "\n" } }
+
+// What's printed for an exact fit to the four corners.
+fn exact_fit(load: Int, degrees: Str) -> CommandResult {
+  printed([
+    "load {load}: rotated {degrees} degrees, scaled by 1.0000 to 1.0000",
+    "landmark   miss",
+    "tear      0.000",
+    "dust      0.000",
+    "crack     0.000",
+    "fold      0.000",
+  ])
+}
+
+// What's printed for an accepted undo.
+fn back_in(load: Int, dropped: Str) -> CommandResult {
+  printed([
+    "back in load {load}",
+    "Dropped: {dropped}",
+    "If the grid has moved since load {load}, note nothing until a reload is accepted.",
+  ])
+}
 
 fn expect_failure(arguments: Str, exit_code: u8, message: Str) {
   before = read_file("grid")
   expect run_command(arguments) == CommandResult { exit_code, stderr: "revisit: {message}\n" }
   expect read_file("grid") == before
 }
+
+// For a reload or a refit in the second load.
+fn expect_refusal(command: Str, sightings: Str, reason: Str) {
+  reminder = if command.starts_with("reload") { "\n{still_in(2)}" } else { "" }
+  expect_failure("grid {command} {sightings}", 1, "refused: {reason}{reminder}")
+}
+
+// The commands and sightings that the tests choose among.
+
+// Commands for `with_grid`. Between them, the reloads are accepted and refused in every way.
+table Attempt       | arguments: Str {
+  good_reload       | "reload a=0,0 b=0,-100 d=100,0"
+  too_few           | "reload a=0,0 b=100,0"
+  originals_in_line | "reload a=0,0 b=100,0 e=0,100"
+  sightings_in_line | "reload a=0,0 b=100,0 c=200,1"
+  flattened         | "reload a=100,0 b=0,0 c=100,100 d=0,100"
+  mirrored          | "reload a=0,0 b=-100,0 d=0,100"
+  twice             | "reload a=0,0 b=100,0 a=0,100"
+  unknown           | "reload a=0,0 b=100,0 cell=30,40"
+  too_large         | "reload a=4e15,0 b=9e15,0 c=9e15,9e15 d=0,9e15"
+  malformed         | "reload a=0"
+  landmark          | "landmark e A5 50 0"
+  spot              | "spot f B2 3 4"
+  moved_refit       | "refit a=7,0 b=107,0 d=7,100"
+  short_refit       | "refit a=0,0 b=100,0"
+  locate            | "locate nobody"
+}
+
+table Writer | arguments: Str {
+  landmark   | "grid landmark e B2 1 2"
+  spot       | "grid spot f B2 3 4"
+  reload     | "grid reload a=500,0 b=500,100 c=400,100"
+  tolerance  | "grid tolerance 5"
+}
+
+// Sightings for `with_tolerance`, each off by up to 128 nanometers. The first may be a square off.
+data Sighted { shift: i16, errors: [i8; 6], starts_at: u8, is_one_wrong: Bool }
+
+fn Sighted.operands(self) -> Text {
+  landmarks = [
+    ("tear", 0, 0),
+    ("dust", 800, 0),
+    ("crack", 0, 800),
+    ("fold", 800, 800),
+    ("pit", 400, 400),
+    ("hole", 300, 1100),
+  ]
+
+  var operands = List<Text>()
+  for at, error in @errors {
+    (name, x, y) = landmarks[(at + Int(@starts_at)) % 6]
+    slip = if at == 0 and @is_one_wrong { 85 } else { 0 }
+    operands.push("{name}={Microns(slip - y + @shift)},{Microns.units(x * 1000 + error)}")
+  }
+
+  operands.join(" ")
+}
+
+// Noting marks, and reading operands.
 
 test "marks are listed as they were noted" with scenarios {
   with_grid(() => {
@@ -122,6 +236,16 @@ test "a bad operand is a usage error" with scenarios {
   })
 }
 
+test "any landmark can be named in a sighting" (operand: SightingOperand) {
+  expect SightingOperand.read("{operand}") == operand
+}
+
+test "a malformed sighting isn't read" {
+  expect SightingOperand.read(each("a", "a=1", "=1,2", "a=1,2,3", "a=1,", "a=1,0.0001")) is none
+}
+
+// Reloading and locating.
+
 test "a reload reports its misses, and moves the predictions but not the notes" with scenarios {
   with_grid(() => {
     noted = run_command("grid list")
@@ -150,6 +274,37 @@ test "a reload reports its misses, and moves the predictions but not the notes" 
     expect run_command("grid list") == noted
   })
 }
+
+test "a spot that's noted after a reload is found after the next" with scenarios {
+  with_reloaded_grid(() => {
+    expect run_command("grid spot late B2 20 -10") == printed(["spot noted in load 2"])
+    expect run_command("grid reload a=7,0 b=107,0 d=7,100").exit_code == 0
+    expect run_command("grid locate late")
+      == printed(["name  kind  square       x       y", "late  spot  B2      17.000  20.000"])
+  })
+}
+
+test "a turn too small to show has no minus sign" with scenarios {
+  with_grid(() => {
+    output = run_command("grid reload a=0,0 b=100,-0.001 d=0.001,100").stdout
+    expect output.lines()[0] == "load 2: rotated 0.00 degrees, scaled by 1.0000 to 1.0000"
+  })
+}
+
+test "a fit is reported however large or small its scale is" {
+  most = Microns.units(Int.max_value())
+  was: Microns = each(0.001, most)
+  now: Microns = each(0.001, most)
+  var grid = Registry.new(), sightings = List<Sighting>()
+  for (name, x, y) in [("a", -1, -1), ("b", 1, -1), ("c", -1, 1)] {
+    grid.add(:landmark, name, "A1", Point { x: was * x, y: was * y })
+    sightings.push(Sighting { name, position: Point { x: now * x, y: now * y } })
+  }
+
+  expect report.fit(grid.reload(sightings), 2).starts_with("load 2: rotated 0.00 degrees")
+}
+
+// Refusals, and the warning after a reload that fails.
 
 test "a refusal gives its reason, and leaves the file as it was" with scenarios {
   (arguments, reason) = each(
@@ -190,18 +345,44 @@ test "a refusal after a reload leaves the file as it was" with scenarios {
   with_reloaded_grid(() => expect_failure("grid {arguments}", 1, "refused: {reason}"))
 }
 
-test "a spot that's noted after a reload is found after the next" with scenarios {
-  with_reloaded_grid(() => {
-    expect run_command("grid spot late B2 20 -10") == printed(["spot noted in load 2"])
-    expect run_command("grid reload a=7,0 b=107,0 d=7,100").exit_code == 0
-    expect run_command("grid locate late")
-      == printed(["name  kind  square       x       y", "late  spot  B2      17.000  20.000"])
+test "refusals leave a grid with spots from two loads ready for its next reload" with scenarios {
+  with_corners(["reload tear=40,-15 dust=40,785 crack=-760,-15", "spot virus G7 -160 85"], () => {
+    lost = "the spot virus was noted after this reload, and would be lost"
+    expect_failure("grid undo", 1, "refused: {lost}")
+    taken = "the name cell is taken, and a position is never overwritten"
+    expect_failure("grid spot cell B2 1 2", 1, "refused: {taken}")
+    expect_refusal(
+      "reload",
+      "tear=800,0 dust=0,0 crack=0,800 fold=800,800",
+      "the fit would flatten the grid on or near one line: are two landmarks swapped?",
+    )
+    expect run_command("grid reload tear=10,20 dust=810,20 crack=10,820 fold=814,820") == printed([
+      "load 3: rotated -0.07 degrees, scaled by 0.9995 to 1.0030",
+      "landmark   miss",
+      "tear      1.000",
+      "dust      1.000",
+      "crack     1.000",
+      "fold      1.000",
+    ])
+    expect run_command("grid locate") == printed([
+      "name   kind      square        x        y",
+      "tear   landmark  A1        9.000   20.000",
+      "dust   landmark  A9      811.000   20.000",
+      "crack  landmark  J1       11.000  820.000",
+      "fold   landmark  J9      813.000  820.000",
+      "cell   spot      D3      260.401  330.500",
+      "virus  spot      G7      109.750  220.000",
+    ])
+    expect run_command("grid list") == printed([
+      "name   kind      square         x        y  load",
+      "tear   landmark  A1         0.000    0.000     1",
+      "dust   landmark  A9       800.000    0.000     1",
+      "crack  landmark  J1         0.000  800.000     1",
+      "fold   landmark  J9       800.000  800.000     1",
+      "cell   spot      D3       250.000  310.500     1",
+      "virus  spot      G7      -160.000   85.000     2",
+    ])
   })
-}
-
-// The line that follows a refused reload.
-fn still_in(load: Int) -> Text {
-  "revisit: still in load {load}: note nothing until a reload is accepted"
 }
 
 test "a refused reload says to note nothing" with scenarios {
@@ -211,7 +392,30 @@ test "a refused reload says to note nothing" with scenarios {
   })
 }
 
-const no_reload = "revisit: no reload was made: note nothing until a reload is accepted"
+test "every refused reload, and nothing else, says which load it's still in" (
+  attempts: [Attempt; 6],
+) with scenarios {
+  with_grid(() => {
+    var load = 1
+    for attempt in attempts {
+      before = read_file("grid")
+      outcome = run_command("grid {attempt.arguments}")
+      is_reload = attempt.arguments.starts_with("reload")
+      if is_reload and outcome.exit_code == 1 {
+        expect outcome.stderr.starts_with("revisit: refused: ")
+        expect outcome.stderr.lines()[1..] == [still_in(load)]
+      } else {
+        expect not (outcome.stdout + outcome.stderr).contains("still in load")
+      }
+
+      if outcome.exit_code != 0 {
+        expect read_file("grid") == before
+      } else if is_reload {
+        load += 1
+      }
+    }
+  })
+}
 
 test "a mistyped reload says to note nothing" with scenarios {
   message = "NAME=X,Y must be like tear=-12.5,40, with up to three decimal places (see --help)"
@@ -240,52 +444,7 @@ test "every reload that exits with 2, and nothing else, says that none was made"
   })
 }
 
-// Commands for `with_grid`. Between them, the reloads are accepted and refused in every way.
-table Attempt       | arguments: Str {
-  good_reload       | "reload a=0,0 b=0,-100 d=100,0"
-  too_few           | "reload a=0,0 b=100,0"
-  originals_in_line | "reload a=0,0 b=100,0 e=0,100"
-  sightings_in_line | "reload a=0,0 b=100,0 c=200,1"
-  flattened         | "reload a=100,0 b=0,0 c=100,100 d=0,100"
-  mirrored          | "reload a=0,0 b=-100,0 d=0,100"
-  twice             | "reload a=0,0 b=100,0 a=0,100"
-  unknown           | "reload a=0,0 b=100,0 cell=30,40"
-  too_large         | "reload a=4e15,0 b=9e15,0 c=9e15,9e15 d=0,9e15"
-  malformed         | "reload a=0"
-  landmark          | "landmark e A5 50 0"
-  spot              | "spot f B2 3 4"
-  moved_refit       | "refit a=7,0 b=107,0 d=7,100"
-  short_refit       | "refit a=0,0 b=100,0"
-  locate            | "locate nobody"
-}
-
-test "every refused reload, and nothing else, says which load it's still in" (
-  attempts: [Attempt; 6],
-) with scenarios {
-  with_grid(() => {
-    var load = 1
-    for attempt in attempts {
-      before = read_file("grid")
-      outcome = run_command("grid {attempt.arguments}")
-      is_reload = attempt.arguments.starts_with("reload")
-      if is_reload and outcome.exit_code == 1 {
-        expect outcome.stderr.starts_with("revisit: refused: ")
-        expect outcome.stderr.lines()[1..] == [still_in(load)]
-      } else {
-        expect not (outcome.stdout + outcome.stderr).contains("still in load")
-      }
-
-      if outcome.exit_code != 0 {
-        expect read_file("grid") == before
-      } else if is_reload {
-        load += 1
-      }
-    }
-  })
-}
-
-const seems_moved =
-  "refused: the grid seems to have moved: use reload, or refit --unmoved if it hasn't"
+// A refit's check for a move.
 
 test "a refit in place of a reload is refused, and the reload then finds the spot" with scenarios {
   with_late_spot(() => {
@@ -385,6 +544,30 @@ test "only refit takes --unmoved" with scenarios {
   })
 }
 
+test "a landmark that's left out doesn't show that the grid stayed" with scenarios {
+  sightings = "tear=100,50 dust=100,850 crack=-700,50 fold=-700,850 hole=400,1150"
+  with_tolerance(() => {
+    expect_failure("grid refit {sightings}", 1, seems_moved)
+    expect run_command("grid refit --unmoved {sightings}").stdout
+      .ends_with("\nLeft out of the fit: hole\n")
+  })
+}
+
+test "a mistaken reload that has a spot is mended by refit --unmoved" with scenarios {
+  with_corners(["reload {turned}", "spot late A1 100 200"], () => {
+    expect run_command("grid undo").exit_code == 1
+    expect run_command("grid refit --unmoved tear=0,0 dust=800,0 crack=0,800").exit_code == 0
+    expect run_command("grid reload tear=10,0 dust=810,0 crack=10,800").exit_code == 0
+    expect run_command("grid locate cell late") == printed([
+      "name  kind  square        x        y",
+      "cell  spot  D3      260.000  310.500",
+      "late  spot  A1      110.000  200.000",
+    ])
+  })
+}
+
+// Setting a tolerance.
+
 test "a tolerance is kept in the file until it's turned off" with scenarios {
   (given, shown) = each(("5", "5.000"), ("0.001", "0.001"), ("1234.5", "1234.500"))
   with_reloaded_grid(() => {
@@ -426,14 +609,7 @@ test "a tolerance neither alters nor rejects a stored fit" with scenarios {
   })
 }
 
-// For a reload or a refit in the second load.
-fn expect_refusal(command: Str, sightings: Str, reason: Str) {
-  reminder = if command.starts_with("reload") { "\n{still_in(2)}" } else { "" }
-  expect_failure("grid {command} {sightings}", 1, "refused: {reason}{reminder}")
-}
-
-const needs_a_fifth =
-  "the misses are over 5.000, and it takes a fifth landmark to tell which is wrong"
+// Fitting under a tolerance.
 
 test "a refusal under a tolerance gives the first reason that applies" with scenarios {
   command = each("reload", "refit", "refit --unmoved")
@@ -484,9 +660,6 @@ test "a miss of exactly the tolerance is within it" with scenarios {
   })
 }
 
-const fold_is_wrong =
-  "tear=40,-15 dust=40,785 crack=-760,-15 fold=-675,785 pit=-360,385 hole=-1060,285"
-
 test "a landmark that's one square off is left out, and is still a landmark" with scenarios {
   with_tolerance(() => {
     expect run_command("grid reload {fold_is_wrong}") == printed([
@@ -535,7 +708,18 @@ test "a landmark that flattens the whole set is left out" with scenarios {
   })
 }
 
-const mirrored = "the landmarks imply a mirror image: did the grid go in upside down?"
+test "a name that's left out can't add a line to the report" {
+  var grid = Registry.new(), sightings = List<Sighting>()
+  for (name, x, y) in [("a\nb", 4, 5), ("c", 0, 0), ("d", 9, 0), ("e", 0, 9), ("f", 9, 9)] {
+    position = Point { x: Microns(x), y: Microns(y) }
+    grid.add(:landmark, name, "A1", position)
+    sightings.push(Sighting { name, position })
+  }
+
+  grid.set_tolerance(0.001)
+  sightings[0].position.x += 1
+  expect report.fit(grid.reload(sightings), 2).ends_with("\nLeft out of the fit: a\u{fffd}b\n")
+}
 
 test "a landmark that mirrors the whole set isn't left out" with scenarios {
   command = each("reload", "refit", "refit --unmoved", "reload --any-miss")
@@ -547,16 +731,6 @@ test "an upside-down grid is refused, though it fits without one landmark" with 
   sightings = "tear=0,0 dust=800,0 hole=200,0 pit=400,42.5 crack=0,-800"
   with_corners(["landmark hole A3 200 0", "landmark pit A5 400 42.5", "tolerance 5"], () => {
     expect_failure("grid reload {sightings}", 1, "refused: {mirrored}\n{still_in(1)}")
-  })
-}
-
-const stretched =
-  "this fit stretches or shrinks the grid by more than 2%: check the sightings, or use --any-miss"
-
-test "a fit that stretches the grid to meet a wrong sighting is refused" with scenarios {
-  sightings = "tear=0,0 dust=800,0 pit=400,50 crack=85,800"
-  with_corners(["landmark pit A5 400 50", "tolerance 5"], () => {
-    expect_failure("grid reload {sightings}", 1, "refused: {stretched}\n{still_in(1)}")
   })
 }
 
@@ -590,42 +764,11 @@ test "a scale beyond those is refused, ahead of the check for a move" with scena
   with_tolerance(() => expect_refusal(command, sightings, stretched))
 }
 
-test "--any-miss accepts a stretched fit, which stays usable under the tolerance" with scenarios {
-  sightings = "tear=0,0 dust=0,840 crack=-800,0 fold=-800,840"
-  with_corners(["tolerance 5", "reload tear=0,0 dust=0,816 crack=-784,0 fold=-784,816"], () => {
-    expect run_command("grid refit --any-miss {sightings}") == printed([
-      "load 2: rotated 90.00 degrees, scaled by 1.0000 to 1.0500",
-      "landmark   miss",
-      "tear      0.000",
-      "dust      0.000",
-      "crack     0.000",
-      "fold      0.000",
-    ])
-    expect run_command("grid locate cell")
-      == printed(["name  kind  square         x        y", "cell  spot  D3      -310.500  262.500"])
+test "a fit that stretches the grid to meet a wrong sighting is refused" with scenarios {
+  sightings = "tear=0,0 dust=800,0 pit=400,50 crack=85,800"
+  with_corners(["landmark pit A5 400 50", "tolerance 5"], () => {
+    expect_failure("grid reload {sightings}", 1, "refused: {stretched}\n{still_in(1)}")
   })
-}
-
-test "a landmark that's left out doesn't show that the grid stayed" with scenarios {
-  sightings = "tear=100,50 dust=100,850 crack=-700,50 fold=-700,850 hole=400,1150"
-  with_tolerance(() => {
-    expect_failure("grid refit {sightings}", 1, seems_moved)
-    expect run_command("grid refit --unmoved {sightings}").stdout
-      .ends_with("\nLeft out of the fit: hole\n")
-  })
-}
-
-test "a name that's left out can't add a line to the report" {
-  var grid = Registry.new(), sightings = List<Sighting>()
-  for (name, x, y) in [("a\nb", 4, 5), ("c", 0, 0), ("d", 9, 0), ("e", 0, 9), ("f", 9, 9)] {
-    position = Point { x: Microns(x), y: Microns(y) }
-    grid.add(:landmark, name, "A1", position)
-    sightings.push(Sighting { name, position })
-  }
-
-  grid.set_tolerance(0.001)
-  sightings[0].position.x += 1
-  expect report.fit(grid.reload(sightings), 2).ends_with("\nLeft out of the fit: a\u{fffd}b\n")
 }
 
 test "--any-miss makes one fit as if there were no tolerance" with scenarios {
@@ -648,31 +791,23 @@ test "--any-miss makes one fit as if there were no tolerance" with scenarios {
   })
 }
 
-const turned_reload = "grid reload tear=40,-15 dust=40,785 crack=-760,-15 fold=-760,785"
-
-// What's printed for an exact fit to the four corners.
-fn exact_fit(load: Int, degrees: Str) -> CommandResult {
-  printed([
-    "load {load}: rotated {degrees} degrees, scaled by 1.0000 to 1.0000",
-    "landmark   miss",
-    "tear      0.000",
-    "dust      0.000",
-    "crack     0.000",
-    "fold      0.000",
-  ])
+test "--any-miss accepts a stretched fit, which stays usable under the tolerance" with scenarios {
+  sightings = "tear=0,0 dust=0,840 crack=-800,0 fold=-800,840"
+  with_corners(["tolerance 5", "reload tear=0,0 dust=0,816 crack=-784,0 fold=-784,816"], () => {
+    expect run_command("grid refit --any-miss {sightings}") == printed([
+      "load 2: rotated 90.00 degrees, scaled by 1.0000 to 1.0500",
+      "landmark   miss",
+      "tear      0.000",
+      "dust      0.000",
+      "crack     0.000",
+      "fold      0.000",
+    ])
+    expect run_command("grid locate cell")
+      == printed(["name  kind  square         x        y", "cell  spot  D3      -310.500  262.500"])
+  })
 }
 
-// What's printed for an accepted undo.
-fn back_in(load: Int, dropped: Str) -> CommandResult {
-  printed([
-    "back in load {load}",
-    "Dropped: {dropped}",
-    "If the grid has moved since load {load}, note nothing until a reload is accepted.",
-  ])
-}
-
-const turned =
-  "tear=40.000,-15.000 dust=40.000,785.000 crack=-760.000,-15.000 fold=-760.000,785.000"
+// Undoing a reload.
 
 test "after an undo, every command works in the load before" with scenarios {
   with_tolerance(() => {
@@ -713,6 +848,20 @@ test "a reload and an undo leave the file and the predictions as they were" with
   })
 }
 
+test "an undo that would lose a spot is refused" with scenarios {
+  reason = "the spot cell was noted after this reload, and would be lost"
+  with_late_spot(() => expect_failure("grid undo", 1, "refused: {reason}"))
+}
+
+test "undo takes no operands" with scenarios {
+  operands = each("2", "-1", "''", "a=0,0", "--unmoved", "--any-miss")
+  with_reloaded_grid(() => {
+    before = read_file("grid")
+    expect run_command("grid undo {operands}").exit_code == 2
+    expect read_file("grid") == before
+  })
+}
+
 test "an undo after a refused reload shows the real load that it drops" with scenarios {
   with_corners(["reload tear=40,-15 dust=40,785 crack=-760,-15"], () => {
     expect run_command("grid reload tear=40,-15 dust=40,785").exit_code == 1
@@ -733,35 +882,28 @@ test "undo shows the sightings that were stored, in their order" with scenarios 
   })
 }
 
+test "undo shows a name with a space as it is, and keeps the tolerance" with scenarios {
+  commands: List<Str> = [
+    "landmark 'big tear' A1 0 0",
+    "landmark dust A9 800 0",
+    "landmark crack J1 0 800",
+    "reload 'big tear=10,20' dust=810,20 crack=10,820",
+    "tolerance 2.5",
+  ]
+
+  with_commands(commands, () => {
+    expect run_command("grid undo")
+      == back_in(1, "big tear=10.000,20.000 dust=810.000,20.000 crack=10.000,820.000")
+    expect run_command("grid tolerance") == printed(["tolerance 2.500"])
+  })
+}
+
 test "a dropped name isn't quoted, and can't add a line" with scenarios {
   noted: List<Str> = ["landmark 'a\nb' A1 0 0", "landmark 'c d' A9 9 0", "landmark -- -e=f J1 0 9"]
   with_commands(noted + ["reload -- 'a\nb=1,0' 'c d=10,0' -e=f=1,9"], () => {
     expect run_command("grid undo")
       == back_in(1, "a\u{fffd}b=1.000,0.000 c d=10.000,0.000 -e=f=1.000,9.000")
   })
-}
-
-// Sightings for `with_tolerance`, each off by up to 128 nanometers. The first may be a square off.
-data Sighted { shift: i16, errors: [i8; 6], starts_at: u8, is_one_wrong: Bool }
-
-fn Sighted.operands(self) -> Text {
-  landmarks = [
-    ("tear", 0, 0),
-    ("dust", 800, 0),
-    ("crack", 0, 800),
-    ("fold", 800, 800),
-    ("pit", 400, 400),
-    ("hole", 300, 1100),
-  ]
-
-  var operands = List<Text>()
-  for at, error in @errors {
-    (name, x, y) = landmarks[(at + Int(@starts_at)) % 6]
-    slip = if at == 0 and @is_one_wrong { 85 } else { 0 }
-    operands.push("{name}={Microns(slip - y + @shift)},{Microns.units(x * 1000 + error)}")
-  }
-
-  operands.join(" ")
 }
 
 test "what undo prints is enough to put back the load that it dropped" (
@@ -784,131 +926,22 @@ test "what undo prints is enough to put back the load that it dropped" (
   })
 }
 
-test "an undo that would lose a spot is refused" with scenarios {
-  reason = "the spot cell was noted after this reload, and would be lost"
-  with_late_spot(() => expect_failure("grid undo", 1, "refused: {reason}"))
-}
-
-test "a mistaken reload that has a spot is mended by refit --unmoved" with scenarios {
-  with_corners(["reload {turned}", "spot late A1 100 200"], () => {
-    expect run_command("grid undo").exit_code == 1
-    expect run_command("grid refit --unmoved tear=0,0 dust=800,0 crack=0,800").exit_code == 0
-    expect run_command("grid reload tear=10,0 dust=810,0 crack=10,800").exit_code == 0
-    expect run_command("grid locate cell late") == printed([
-      "name  kind  square        x        y",
-      "cell  spot  D3      260.000  310.500",
-      "late  spot  A1      110.000  200.000",
-    ])
-  })
-}
-
-test "refusals leave a grid with spots from two loads ready for its next reload" with scenarios {
-  with_corners(["reload tear=40,-15 dust=40,785 crack=-760,-15", "spot virus G7 -160 85"], () => {
-    lost = "the spot virus was noted after this reload, and would be lost"
-    expect_failure("grid undo", 1, "refused: {lost}")
-    taken = "the name cell is taken, and a position is never overwritten"
-    expect_failure("grid spot cell B2 1 2", 1, "refused: {taken}")
-    expect_refusal(
-      "reload",
-      "tear=800,0 dust=0,0 crack=0,800 fold=800,800",
-      "the fit would flatten the grid on or near one line: are two landmarks swapped?",
-    )
-    expect run_command("grid reload tear=10,20 dust=810,20 crack=10,820 fold=814,820") == printed([
-      "load 3: rotated -0.07 degrees, scaled by 0.9995 to 1.0030",
-      "landmark   miss",
-      "tear      1.000",
-      "dust      1.000",
-      "crack     1.000",
-      "fold      1.000",
-    ])
-    expect run_command("grid locate") == printed([
-      "name   kind      square        x        y",
-      "tear   landmark  A1        9.000   20.000",
-      "dust   landmark  A9      811.000   20.000",
-      "crack  landmark  J1       11.000  820.000",
-      "fold   landmark  J9      813.000  820.000",
-      "cell   spot      D3      260.401  330.500",
-      "virus  spot      G7      109.750  220.000",
-    ])
-    expect run_command("grid list") == printed([
-      "name   kind      square         x        y  load",
-      "tear   landmark  A1         0.000    0.000     1",
-      "dust   landmark  A9       800.000    0.000     1",
-      "crack  landmark  J1         0.000  800.000     1",
-      "fold   landmark  J9       800.000  800.000     1",
-      "cell   spot      D3       250.000  310.500     1",
-      "virus  spot      G7      -160.000   85.000     2",
-    ])
-  })
-}
-
-test "undo shows a name with a space as it is, and keeps the tolerance" with scenarios {
-  commands: List<Str> = [
-    "landmark 'big tear' A1 0 0",
-    "landmark dust A9 800 0",
-    "landmark crack J1 0 800",
-    "reload 'big tear=10,20' dust=810,20 crack=10,820",
-    "tolerance 2.5",
-  ]
-
-  with_commands(commands, () => {
-    expect run_command("grid undo")
-      == back_in(1, "big tear=10.000,20.000 dust=810.000,20.000 crack=10.000,820.000")
-    expect run_command("grid tolerance") == printed(["tolerance 2.500"])
-  })
-}
-
-test "undo takes no operands" with scenarios {
-  operands = each("2", "-1", "''", "a=0,0", "--unmoved", "--any-miss")
-  with_reloaded_grid(() => {
-    before = read_file("grid")
-    expect run_command("grid undo {operands}").exit_code == 2
-    expect read_file("grid") == before
-  })
-}
-
-test "a fit is reported however large or small its scale is" {
-  most = Microns.units(Int.max_value())
-  was: Microns = each(0.001, most)
-  now: Microns = each(0.001, most)
-  var grid = Registry.new(), sightings = List<Sighting>()
-  for (name, x, y) in [("a", -1, -1), ("b", 1, -1), ("c", -1, 1)] {
-    grid.add(:landmark, name, "A1", Point { x: was * x, y: was * y })
-    sightings.push(Sighting { name, position: Point { x: now * x, y: now * y } })
-  }
-
-  expect report.fit(grid.reload(sightings), 2).starts_with("load 2: rotated 0.00 degrees")
-}
-
-test "a turn too small to show has no minus sign" with scenarios {
-  with_grid(() => {
-    output = run_command("grid reload a=0,0 b=100,-0.001 d=0.001,100").stdout
-    expect output.lines()[0] == "load 2: rotated 0.00 degrees, scaled by 1.0000 to 1.0000"
-  })
-}
-
-test "any landmark can be named in a sighting" (operand: SightingOperand) {
-  expect SightingOperand.read("{operand}") == operand
-}
-
-test "a malformed sighting isn't read" {
-  expect SightingOperand.read(each("a", "a=1", "=1,2", "a=1,2,3", "a=1,", "a=1,0.0001")) is none
-}
-
-table Writer | arguments: Str {
-  landmark   | "grid landmark e B2 1 2"
-  spot       | "grid spot f B2 3 4"
-  reload     | "grid reload a=500,0 b=500,100 c=400,100"
-  tolerance  | "grid tolerance 5"
-}
+// Commands that run at once, or are cut short.
 
 test "two commands at once act as if one ran after the other" (first: Writer, second: Writer)
     with scenarios {
   with_grid(() => check_concurrent(first.arguments, second.arguments))
 }
 
-test "whatever fails, the registry is the old one or the new one" (writer: Writer) with scenarios {
-  with_grid(() => check_all_or_nothing(writer.arguments, reads: ["grid list", "grid locate"]))
+test "a refit takes turns with another command" with scenarios {
+  other = each(Writer.spot, Writer.reload, Writer.tolerance)
+  option = each("", "--unmoved")
+  with_reloaded_grid(() => check_concurrent("{refit} {option}", other.arguments))
+}
+
+test "an undo takes turns with another command" with scenarios {
+  other = each(Writer.all.map(writer => writer.arguments) + [refit, "grid undo"])
+  with_reloaded_grid(() => check_concurrent("grid undo", other))
 }
 
 test "a refused reload takes turns with another command" (other: Writer) with scenarios {
@@ -919,21 +952,12 @@ test "a reload uses the tolerance that holds in its turn" with scenarios {
   with_tolerance(() => check_concurrent("grid reload {fold_is_wrong}", "grid tolerance off"))
 }
 
-const refit = "grid refit a=7,0 b=107,0 d=7,100"
-
-test "a refit takes turns with another command" with scenarios {
-  other = each(Writer.spot, Writer.reload, Writer.tolerance)
-  option = each("", "--unmoved")
-  with_reloaded_grid(() => check_concurrent("{refit} {option}", other.arguments))
+test "whatever fails, the registry is the old one or the new one" (writer: Writer) with scenarios {
+  with_grid(() => check_all_or_nothing(writer.arguments, reads: ["grid list", "grid locate"]))
 }
 
 test "whatever fails in a refit, the registry is the old one or the new one" with scenarios {
   with_reloaded_grid(() => check_all_or_nothing(refit, reads: ["grid list", "grid locate"]))
-}
-
-test "an undo takes turns with another command" with scenarios {
-  other = each(Writer.all.map(writer => writer.arguments) + [refit, "grid undo"])
-  with_reloaded_grid(() => check_concurrent("grid undo", other))
 }
 
 test "whatever fails in an undo, the registry is the old one or the new one" with scenarios {
