@@ -8,8 +8,7 @@ import server/scenarios {
 const fold_is_wrong =
   "tear=40,-15 dust=40,785 crack=-760,-15 fold=-675,785 pit=-360,385 hole=-1060,285"
 
-const turned_reload = "grid reload tear=40,-15 dust=40,785 crack=-760,-15 fold=-760,785"
-
+// The four corners after a quarter turn, just as `undo` prints them.
 const turned =
   "tear=40.000,-15.000 dust=40.000,785.000 crack=-760.000,-15.000 fold=-760.000,785.000"
 
@@ -54,52 +53,45 @@ fn with_reloaded_grid(scene: fn()) {
   })
 }
 
-// Runs a scene on a machine where these commands have been run on a new `grid`.
-fn with_commands(commands: [Str], scene: fn()) {
+// The name, square, x and y of four corners, and then of two more landmarks.
+const landmarks: List<(Text, Text, Int, Int)> = [
+  ("tear", "A1", 0, 0),
+  ("dust", "A9", 800, 0),
+  ("crack", "J1", 0, 800),
+  ("fold", "J9", 800, 800),
+  ("pit", "E5", 400, 400),
+  ("hole", "M4", 300, 1100),
+]
+
+// Runs a scene on a machine where a new `grid` has been given the first `count` of those, and then
+// these commands.
+fn with_landmarks(count: Size, commands: [Str], scene: fn()) {
   scenarios.run(main, autostart: false, files: [("grid", Registry.new().to_json())], () => {
+    for (name, square, x, y) in landmarks[..count] {
+      expect run_command("grid landmark {name} {square} {x} {y}").exit_code == 0
+    }
+
     for command in commands { expect run_command("grid {command}").exit_code == 0 }
     scene()
   })
 }
 
-// Runs a scene on a machine where `grid` has four corners and a spot, and then these commands.
+// The same, with four corners and a spot before the commands.
 fn with_corners(commands: [Str], scene: fn()) {
-  start: List<Str> = [
-    "landmark tear A1 0 0",
-    "landmark dust A9 800 0",
-    "landmark crack J1 0 800",
-    "landmark fold J9 800 800",
-    "spot cell D3 250 310.5",
-  ]
-
-  with_commands(start + commands, scene)
+  start: List<Str> = ["spot cell D3 250 310.5"]
+  with_landmarks(4, start + commands, scene)
 }
 
 // Runs a scene on a machine where `grid` is in its second load, in which a spot has been noted.
 fn with_late_spot(scene: fn()) {
-  with_commands(
-    [
-      "landmark tear A1 0 0",
-      "landmark dust A9 800 0",
-      "landmark crack J1 0 800",
-      "landmark fold J9 800 800",
-      "reload tear=100,50 dust=900,50 crack=100,850",
-      "spot cell D3 300 450",
-    ],
-    scene,
-  )
+  with_landmarks(4, ["reload tear=100,50 dust=900,50 crack=100,850", "spot cell D3 300 450"], scene)
 }
 
-// The same, with six landmarks and a tolerance of 5.
+// The same, with six landmarks, a spot from the first load too, and a tolerance of 5.
 fn with_tolerance(scene: fn()) {
-  with_commands(
+  with_landmarks(
+    6,
     [
-      "landmark tear A1 0 0",
-      "landmark dust A9 800 0",
-      "landmark crack J1 0 800",
-      "landmark fold J9 800 800",
-      "landmark pit E5 400 400",
-      "landmark hole M4 300 1100",
       "spot cell D3 250 310",
       "reload tear=100,50 dust=900,50 crack=100,850 fold=900,850 hole=400,1150",
       "spot virus G7 700 600",
@@ -178,18 +170,9 @@ table Writer | arguments: Str {
 data Sighted { shift: i16, errors: [i8; 6], starts_at: u8, is_one_wrong: Bool }
 
 fn Sighted.operands(self) -> Text {
-  landmarks = [
-    ("tear", 0, 0),
-    ("dust", 800, 0),
-    ("crack", 0, 800),
-    ("fold", 800, 800),
-    ("pit", 400, 400),
-    ("hole", 300, 1100),
-  ]
-
   var operands = List<Text>()
   for at, error in @errors {
-    (name, x, y) = landmarks[(at + Int(@starts_at)) % 6]
+    (name, _, x, y) = landmarks[(at + Int(@starts_at)) % 6]
     slip = if at == 0 and @is_one_wrong { 85 } else { 0 }
     operands.push("{name}={Microns(slip - y + @shift)},{Microns.units(x * 1000 + error)}")
   }
@@ -386,7 +369,7 @@ test "refusals leave a grid with spots from two loads ready for its next reload"
 }
 
 test "a refused reload says to note nothing" with scenarios {
-  with_commands(["landmark tear A1 0 0", "landmark dust A9 800 0", "spot cell D3 200 400"], () => {
+  with_landmarks(2, ["spot cell D3 200 400"], () => {
     reason = "too few landmarks: a fit needs 3, and this has 2"
     expect_failure("grid reload tear=100,50 dust=900,50", 1, "refused: {reason}\n{still_in(1)}")
   })
@@ -500,26 +483,17 @@ test "any good refit is accepted with --unmoved, or if its load has no spot" wit
     ("spot cell D3 200 400", "list", ""),
   )
 
-  with_commands(
-    [
-      "landmark tear A1 0 0",
-      "landmark dust A9 800 0",
-      "landmark crack J1 0 800",
-      noted_first,
-      "reload tear=100,50 dust=900,50 crack=100,850",
-      noted_last,
-    ],
-    () => {
-      expect run_command("grid refit {option} tear=-40,20 dust=760,20 crack=-40,820") == printed([
-        "load 2: rotated 0.00 degrees, scaled by 1.0000 to 1.0000",
-        "landmark   miss",
-        "tear      0.000",
-        "dust      0.000",
-        "crack     0.000",
-        "Three landmarks always fit exactly, so it takes a fourth to show an error.",
-      ])
-    },
-  )
+  reload = "reload tear=100,50 dust=900,50 crack=100,850"
+  with_landmarks(3, [noted_first, reload, noted_last], () => {
+    expect run_command("grid refit {option} tear=-40,20 dust=760,20 crack=-40,820") == printed([
+      "load 2: rotated 0.00 degrees, scaled by 1.0000 to 1.0000",
+      "landmark   miss",
+      "tear      0.000",
+      "dust      0.000",
+      "crack     0.000",
+      "Three landmarks always fit exactly, so it takes a fourth to show an error.",
+    ])
+  })
 }
 
 test "a refit's other refusals come first, and --unmoved skips none of them" with scenarios {
@@ -812,17 +786,17 @@ test "--any-miss accepts a stretched fit, which stays usable under the tolerance
 test "after an undo, every command works in the load before" with scenarios {
   with_tolerance(() => {
     expect run_command("grid tolerance off").exit_code == 0
-    expect run_command(turned_reload).exit_code == 0
+    expect run_command("grid reload {turned}").exit_code == 0
     expect run_command("grid undo") == back_in(2, turned)
     expect run_command("grid locate cell virus") == printed([
       "name   kind  square        x        y",
       "cell   spot  D3      350.000  360.000",
       "virus  spot  G7      700.000  600.000",
     ])
-    expect_failure(turned_reload.replace("reload", "refit"), 1, seems_moved)
+    expect_failure("grid refit {turned}", 1, seems_moved)
     expect run_command("grid refit tear=102,50 dust=902,50 crack=102,850 fold=902,850")
       == exact_fit(2, "0.00")
-    expect run_command(turned_reload) == exact_fit(3, "90.00")
+    expect run_command("grid reload {turned}") == exact_fit(3, "90.00")
   })
 }
 
@@ -891,7 +865,7 @@ test "undo shows a name with a space as it is, and keeps the tolerance" with sce
     "tolerance 2.5",
   ]
 
-  with_commands(commands, () => {
+  with_landmarks(0, commands, () => {
     expect run_command("grid undo")
       == back_in(1, "big tear=10.000,20.000 dust=810.000,20.000 crack=10.000,820.000")
     expect run_command("grid tolerance") == printed(["tolerance 2.500"])
@@ -900,7 +874,7 @@ test "undo shows a name with a space as it is, and keeps the tolerance" with sce
 
 test "a dropped name isn't quoted, and can't add a line" with scenarios {
   noted: List<Str> = ["landmark 'a\nb' A1 0 0", "landmark 'c d' A9 9 0", "landmark -- -e=f J1 0 9"]
-  with_commands(noted + ["reload -- 'a\nb=1,0' 'c d=10,0' -e=f=1,9"], () => {
+  with_landmarks(0, noted + ["reload -- 'a\nb=1,0' 'c d=10,0' -e=f=1,9"], () => {
     expect run_command("grid undo")
       == back_in(1, "a\u{fffd}b=1.000,0.000 c d=10.000,0.000 -e=f=1.000,9.000")
   })
