@@ -14,6 +14,9 @@ const turned =
 
 const refit = "grid refit a=7,0 b=107,0 d=7,100"
 
+const only_two = "too few landmarks: a fit needs 3, and this has 2"
+const in_line = "the landmarks' new positions lie on or near one line"
+const flattened = "the fit would flatten the grid on or near one line: are two landmarks swapped?"
 const mirrored = "the landmarks imply a mirror image: did the grid go in upside down?"
 
 const needs_a_fifth =
@@ -22,8 +25,7 @@ const needs_a_fifth =
 const stretched =
   "this fit stretches or shrinks the grid by more than 2%: check the sightings, or use --any-miss"
 
-const seems_moved =
-  "refused: the grid seems to have moved: use reload, or refit --unmoved if it hasn't"
+const seems_moved = "the grid seems to have moved: use reload, or refit --unmoved if it hasn't"
 
 const no_reload = "revisit: no reload was made: note nothing until a reload is accepted"
 
@@ -132,10 +134,10 @@ fn expect_failure(arguments: Str, exit_code: u8, message: Str) {
   expect read_file("grid") == before
 }
 
-// For a reload or a refit in the second load.
-fn expect_refusal(command: Str, sightings: Str, reason: Str) {
-  reminder = if command.starts_with("reload") { "\n{still_in(2)}" } else { "" }
-  expect_failure("grid {command} {sightings}", 1, "refused: {reason}{reminder}")
+// Runs a command on `grid`. If it's a reload, it also has to say that it's still in `load`.
+fn expect_refusal(command: Str, reason: Str, load: Int = 1) {
+  reminder = if command.starts_with("reload") { "\n{still_in(load)}" } else { "" }
+  expect_failure("grid {command}", 1, "refused: {reason}{reminder}")
 }
 
 // The commands and sightings that the tests choose among.
@@ -197,11 +199,7 @@ test "marks are listed as they were noted" with scenarios {
 
 test "neither a mark nor a file is overwritten" with scenarios {
   with_grid(() => {
-    expect_failure(
-      "grid spot a B2 1 2",
-      1,
-      "refused: the name a is taken, and a position is never overwritten",
-    )
+    expect_refusal("spot a B2 1 2", "the name a is taken, and a position is never overwritten")
     expect_failure("grid new", 2, `"grid": it already exists`)
     expect_failure("typo spot e B2 1 2", 2, `"typo": no such file or folder`)
     expect read_file("typo") is none
@@ -292,16 +290,10 @@ test "a fit is reported however large or small its scale is" {
 test "a refusal gives its reason, and leaves the file as it was" with scenarios {
   (arguments, reason) = each(
     ("reload", "too few landmarks: a fit needs 3, and this has 0"),
-    ("reload a=0,0 b=100,0", "too few landmarks: a fit needs 3, and this has 2"),
-    ("reload a=0,0 b=100,0 c=200,1", "the landmarks' new positions lie on or near one line"),
-    (
-      "reload a=0,0 b=-100,0 d=0,100",
-      "the landmarks imply a mirror image: did the grid go in upside down?",
-    ),
-    (
-      "reload a=100,0 b=0,0 c=100,100 d=0,100",
-      "the fit would flatten the grid on or near one line: are two landmarks swapped?",
-    ),
+    ("reload a=0,0 b=100,0", only_two),
+    ("reload a=0,0 b=100,0 c=200,1", in_line),
+    ("reload a=0,0 b=-100,0 d=0,100", mirrored),
+    ("reload a=100,0 b=0,0 c=100,100 d=0,100", flattened),
     ("reload a=0,0 b=100,0 a=0,100", "the landmark a is given twice"),
     ("reload a=0,0 b=100,0 cell=30,40", "no landmark is named cell"),
     (
@@ -311,34 +303,27 @@ test "a refusal gives its reason, and leaves the file as it was" with scenarios 
     ("locate cell e", "no spot or landmark is named e"),
   )
 
-  reminder = if arguments.starts_with("reload") { "\n{still_in(1)}" } else { "" }
-  with_grid(() => expect_failure("grid {arguments}", 1, "refused: {reason}{reminder}"))
+  with_grid(() => expect_refusal(arguments, reason))
 }
 
 test "a refusal after a reload leaves the file as it was" with scenarios {
   (arguments, reason) = each(
-    ("refit a=0,0 b=100,0", "too few landmarks: a fit needs 3, and this has 2"),
-    (
-      "refit a=0,0 b=-100,0 d=0,100",
-      "the landmarks imply a mirror image: did the grid go in upside down?",
-    ),
+    ("refit a=0,0 b=100,0", only_two),
+    ("refit a=0,0 b=-100,0 d=0,100", mirrored),
     ("landmark e B2 1 2", "landmarks can only be added before the first reload"),
   )
 
-  with_reloaded_grid(() => expect_failure("grid {arguments}", 1, "refused: {reason}"))
+  with_reloaded_grid(() => expect_refusal(arguments, reason))
 }
 
 test "refusals leave a grid with spots from two loads ready for its next reload" with scenarios {
   with_corners(["reload tear=40,-15 dust=40,785 crack=-760,-15", "spot virus G7 -160 85"], () => {
-    lost = "the spot virus was noted after this reload, and would be lost"
-    expect_failure("grid undo", 1, "refused: {lost}")
-    taken = "the name cell is taken, and a position is never overwritten"
-    expect_failure("grid spot cell B2 1 2", 1, "refused: {taken}")
+    expect_refusal("undo", "the spot virus was noted after this reload, and would be lost")
     expect_refusal(
-      "reload",
-      "tear=800,0 dust=0,0 crack=0,800 fold=800,800",
-      "the fit would flatten the grid on or near one line: are two landmarks swapped?",
+      "spot cell B2 1 2",
+      "the name cell is taken, and a position is never overwritten",
     )
+    expect_refusal("reload tear=800,0 dust=0,0 crack=0,800 fold=800,800", flattened, load: 2)
     expect run_command("grid reload tear=10,20 dust=810,20 crack=10,820 fold=814,820") == printed([
       "load 3: rotated -0.07 degrees, scaled by 0.9995 to 1.0030",
       "landmark   miss",
@@ -370,8 +355,7 @@ test "refusals leave a grid with spots from two loads ready for its next reload"
 
 test "a refused reload says to note nothing" with scenarios {
   with_landmarks(2, ["spot cell D3 200 400"], () => {
-    reason = "too few landmarks: a fit needs 3, and this has 2"
-    expect_failure("grid reload tear=100,50 dust=900,50", 1, "refused: {reason}\n{still_in(1)}")
+    expect_refusal("reload tear=100,50 dust=900,50", only_two)
   })
 }
 
@@ -431,7 +415,7 @@ test "every reload that exits with 2, and nothing else, says that none was made"
 
 test "a refit in place of a reload is refused, and the reload then finds the spot" with scenarios {
   with_late_spot(() => {
-    expect_failure("grid refit tear=-40,20 dust=760,20 crack=-40,820", 1, seems_moved)
+    expect_refusal("refit tear=-40,20 dust=760,20 crack=-40,820", seems_moved)
     expect run_command("grid reload tear=-40,20 dust=760,20 crack=-40,820") == printed([
       "load 3: rotated 0.00 degrees, scaled by 1.0000 to 1.0000",
       "landmark   miss",
@@ -447,14 +431,8 @@ test "a refit in place of a reload is refused, and the reload then finds the spo
 
 test "a refit is accepted if two landmarks are within 5 micrometers" with scenarios {
   with_late_spot(() => {
-    expect run_command("grid refit tear=103,54 dust=903,54 crack=103,854 fold=903,854") == printed([
-      "load 2: rotated 0.00 degrees, scaled by 1.0000 to 1.0000",
-      "landmark   miss",
-      "tear      0.000",
-      "dust      0.000",
-      "crack     0.000",
-      "fold      0.000",
-    ])
+    expect run_command("grid refit tear=103,54 dust=903,54 crack=103,854 fold=903,854")
+      == exact_fit(2, "0.00")
   })
 }
 
@@ -466,13 +444,13 @@ test "a landmark doesn't count if it's farther, or wasn't sighted in this load" 
     "tear=900,50 dust=900,850 crack=100,50 fold=100,850",
   )
 
-  with_late_spot(() => expect_failure("grid refit {sightings}", 1, seems_moved))
+  with_late_spot(() => expect_refusal("refit {sightings}", seems_moved))
 }
 
 test "a refit is compared with the sightings that it would replace" with scenarios {
   with_late_spot(() => {
     expect run_command("grid refit tear=104,50 dust=904,50 crack=104,850").exit_code == 0
-    expect_failure("grid refit tear=98,50 dust=898,50 crack=98,850", 1, seems_moved)
+    expect_refusal("refit tear=98,50 dust=898,50 crack=98,850", seems_moved)
     expect run_command("grid refit tear=108,50 dust=908,50 crack=108,850").exit_code == 0
   })
 }
@@ -499,17 +477,14 @@ test "any good refit is accepted with --unmoved, or if its load has no spot" wit
 test "a refit's other refusals come first, and --unmoved skips none of them" with scenarios {
   option = each("", "--unmoved")
   (sightings, reason) = each(
-    ("tear=0,0 dust=800,0", "too few landmarks: a fit needs 3, and this has 2"),
-    ("tear=0,0 dust=800,0 crack=400,1", "the landmarks' new positions lie on or near one line"),
-    (
-      "tear=0,0 dust=-800,0 crack=0,800",
-      "the landmarks imply a mirror image: did the grid go in upside down?",
-    ),
+    ("tear=0,0 dust=800,0", only_two),
+    ("tear=0,0 dust=800,0 crack=400,1", in_line),
+    ("tear=0,0 dust=-800,0 crack=0,800", mirrored),
     ("tear=100,50 tear=100,50 crack=0,800", "the landmark tear is given twice"),
     ("tear=0,0 dust=800,0 cell=300,450", "no landmark is named cell"),
   )
 
-  with_late_spot(() => expect_failure("grid refit {option} {sightings}", 1, "refused: {reason}"))
+  with_late_spot(() => expect_refusal("refit {option} {sightings}", reason))
 }
 
 test "only refit takes --unmoved" with scenarios {
@@ -521,7 +496,7 @@ test "only refit takes --unmoved" with scenarios {
 test "a landmark that's left out doesn't show that the grid stayed" with scenarios {
   sightings = "tear=100,50 dust=100,850 crack=-700,50 fold=-700,850 hole=400,1150"
   with_tolerance(() => {
-    expect_failure("grid refit {sightings}", 1, seems_moved)
+    expect_refusal("refit {sightings}", seems_moved)
     expect run_command("grid refit --unmoved {sightings}").stdout
       .ends_with("\nLeft out of the fit: hole\n")
   })
@@ -593,10 +568,7 @@ test "a refusal under a tolerance gives the first reason that applies" with scen
     ("", "too few landmarks: a tolerance needs 4, and this has 0"),
     ("tear=0,0 dust=800,0 crack=0,800", "too few landmarks: a tolerance needs 4, and this has 3"),
     ("tear=0,0 dust=-800,0 crack=0,800", "too few landmarks: a tolerance needs 4, and this has 3"),
-    (
-      "tear=0,0 dust=-800,0 crack=0,800 fold=-800,800",
-      "the landmarks imply a mirror image: did the grid go in upside down?",
-    ),
+    ("tear=0,0 dust=-800,0 crack=0,800 fold=-800,800", mirrored),
     ("tear=5.001,0 dust=794.999,0 crack=-5.001,800 fold=805.001,800", needs_a_fifth),
     // These misses would be printed as 5.000.
     ("tear=5,0.001 dust=795,-0.001 crack=-5,799.999 fold=805,800.001", needs_a_fifth),
@@ -608,17 +580,14 @@ test "a refusal under a tolerance gives the first reason that applies" with scen
       "pit=-360,385 fold=-675,785 crack=-760,-15 dust=40,785 tear=40,-15",
       "can't tell which landmark is wrong: fold, tear",
     ),
-    (
-      "tear=0,0 dust=-800,0 crack=0,800 fold=-800,800 hole=-300,1100",
-      "the landmarks imply a mirror image: did the grid go in upside down?",
-    ),
+    ("tear=0,0 dust=-800,0 crack=0,800 fold=-800,800 hole=-300,1100", mirrored),
     (
       "tear=0,85 dust=800,0 crack=0,800 fold=885,800 pit=400,400 hole=300,1100",
       "the misses are over 5.000, and no one landmark explains it",
     ),
   )
 
-  with_tolerance(() => expect_refusal(command, sightings, reason))
+  with_tolerance(() => expect_refusal("{command} {sightings}", reason, load: 2))
 }
 
 test "a miss of exactly the tolerance is within it" with scenarios {
@@ -698,13 +667,13 @@ test "a name that's left out can't add a line to the report" {
 test "a landmark that mirrors the whole set isn't left out" with scenarios {
   command = each("reload", "refit", "refit --unmoved", "reload --any-miss")
   sightings = "hole=300,-11000 tear=5,0 dust=795,0 crack=-5,800 fold=805,800"
-  with_tolerance(() => expect_refusal(command, sightings, mirrored))
+  with_tolerance(() => expect_refusal("{command} {sightings}", mirrored, load: 2))
 }
 
 test "an upside-down grid is refused, though it fits without one landmark" with scenarios {
   sightings = "tear=0,0 dust=800,0 hole=200,0 pit=400,42.5 crack=0,-800"
   with_corners(["landmark hole A3 200 0", "landmark pit A5 400 42.5", "tolerance 5"], () => {
-    expect_failure("grid reload {sightings}", 1, "refused: {mirrored}\n{still_in(1)}")
+    expect_refusal("reload {sightings}", mirrored)
   })
 }
 
@@ -735,13 +704,13 @@ test "a scale beyond those is refused, ahead of the check for a move" with scena
     "tear=0,0 dust=0.8,0 crack=0,0.8 fold=0.8,0.8",
   )
 
-  with_tolerance(() => expect_refusal(command, sightings, stretched))
+  with_tolerance(() => expect_refusal("{command} {sightings}", stretched, load: 2))
 }
 
 test "a fit that stretches the grid to meet a wrong sighting is refused" with scenarios {
   sightings = "tear=0,0 dust=800,0 pit=400,50 crack=85,800"
   with_corners(["landmark pit A5 400 50", "tolerance 5"], () => {
-    expect_failure("grid reload {sightings}", 1, "refused: {stretched}\n{still_in(1)}")
+    expect_refusal("reload {sightings}", stretched)
   })
 }
 
@@ -793,7 +762,7 @@ test "after an undo, every command works in the load before" with scenarios {
       "cell   spot  D3      350.000  360.000",
       "virus  spot  G7      700.000  600.000",
     ])
-    expect_failure("grid refit {turned}", 1, seems_moved)
+    expect_refusal("refit {turned}", seems_moved)
     expect run_command("grid refit tear=102,50 dust=902,50 crack=102,850 fold=902,850")
       == exact_fit(2, "0.00")
     expect run_command("grid reload {turned}") == exact_fit(3, "90.00")
@@ -805,7 +774,7 @@ test "undo stops at the first load, where landmarks can be added again" with sce
     expect run_command("grid reload a=7,0 b=107,0 d=7,100").exit_code == 0
     expect run_command("grid undo") == back_in(2, "a=7.000,0.000 b=107.000,0.000 d=7.000,100.000")
     expect run_command("grid undo") == back_in(1, "a=0.000,0.000 b=0.000,-100.000 d=100.000,0.000")
-    expect_failure("grid undo", 1, "refused: there's no reload to take back")
+    expect_refusal("undo", "there's no reload to take back")
     expect run_command("grid landmark chip B7 600 100") == printed(["landmark noted in load 1"])
   })
 }
@@ -824,7 +793,7 @@ test "a reload and an undo leave the file and the predictions as they were" with
 
 test "an undo that would lose a spot is refused" with scenarios {
   reason = "the spot cell was noted after this reload, and would be lost"
-  with_late_spot(() => expect_failure("grid undo", 1, "refused: {reason}"))
+  with_late_spot(() => expect_refusal("undo", reason))
 }
 
 test "undo takes no operands" with scenarios {
