@@ -12,8 +12,6 @@ const fold_is_wrong =
 const turned =
   "tear=40.000,-15.000 dust=40.000,785.000 crack=-760.000,-15.000 fold=-760.000,785.000"
 
-const refit = "grid refit a=7,0 b=107,0 d=7,100"
-
 const only_two = "too few landmarks: a fit needs 3, and this has 2"
 const in_line = "the landmarks' new positions lie on or near one line"
 const flattened = "the fit would flatten the grid on or near one line: are two landmarks swapped?"
@@ -161,11 +159,20 @@ table Attempt       | arguments: Str {
   locate            | "locate nobody"
 }
 
-table Writer | arguments: Str {
-  landmark   | "grid landmark e B2 1 2"
-  spot       | "grid spot f B2 3 4"
-  reload     | "grid reload a=500,0 b=500,100 c=400,100"
-  tolerance  | "grid tolerance 5"
+// The commands that change `grid`, and whether they're refused until it has been reloaded.
+table Writer    | arguments: Str                               | needs_a_reload: Bool {
+  landmark      | "grid landmark e B2 1 2"                     | false
+  spot          | "grid spot f B2 3 4"                         | false
+  reload        | "grid reload a=500,0 b=500,100 c=400,100"    | false
+  tolerance     | "grid tolerance 5"                           | false
+  refit         | "grid refit a=7,0 b=107,0 d=7,100"           | true
+  unmoved_refit | "grid refit a=7,0 b=107,0 d=7,100 --unmoved" | true
+  undo          | "grid undo"                                  | true
+}
+
+// Runs a scene on a grid that accepts this command.
+fn with_grid_for(writer: Writer, scene: fn()) {
+  if writer.needs_a_reload { with_reloaded_grid(scene) } else { with_grid(scene) }
 }
 
 // Sightings for `with_tolerance`, each off by up to 128 nanometers. The first may be a square off.
@@ -871,23 +878,14 @@ test "what undo prints is enough to put back the load that it dropped" (
 
 // Commands that run at once, or are cut short.
 
-test "two commands at once act as if one ran after the other" (first: Writer, second: Writer)
-    with scenarios {
-  with_grid(() => check_concurrent(first.arguments, second.arguments))
+test "two commands at once act as if one ran after the other" with scenarios {
+  first = each(Writer.all)
+  second = each(Writer.all)
+  with_grid_for(first, () => check_concurrent(first.arguments, second.arguments))
 }
 
-test "a refit takes turns with another command" with scenarios {
-  other = each(Writer.spot, Writer.reload, Writer.tolerance)
-  option = each("", "--unmoved")
-  with_reloaded_grid(() => check_concurrent("{refit} {option}", other.arguments))
-}
-
-test "an undo takes turns with another command" with scenarios {
-  other = each(Writer.all.map(writer => writer.arguments) + [refit, "grid undo"])
-  with_reloaded_grid(() => check_concurrent("grid undo", other))
-}
-
-test "a refused reload takes turns with another command" (other: Writer) with scenarios {
+test "a refused reload takes turns with another command" with scenarios {
+  other = each(Writer.all)
   with_grid(() => check_concurrent("grid reload a=0,0 b=100,0 e=0,100", other.arguments))
 }
 
@@ -895,14 +893,8 @@ test "a reload uses the tolerance that holds in its turn" with scenarios {
   with_tolerance(() => check_concurrent("grid reload {fold_is_wrong}", "grid tolerance off"))
 }
 
-test "whatever fails, the registry is the old one or the new one" (writer: Writer) with scenarios {
-  with_grid(() => check_all_or_nothing(writer.arguments, reads: ["grid list", "grid locate"]))
-}
-
-test "whatever fails in a refit, the registry is the old one or the new one" with scenarios {
-  with_reloaded_grid(() => check_all_or_nothing(refit, reads: ["grid list", "grid locate"]))
-}
-
-test "whatever fails in an undo, the registry is the old one or the new one" with scenarios {
-  with_reloaded_grid(() => check_all_or_nothing("grid undo", reads: ["grid list", "grid locate"]))
+test "whatever fails, the registry is the old one or the new one" with scenarios {
+  writer = each(Writer.all)
+  reads: List<Text> = ["grid list", "grid locate"]
+  with_grid_for(writer, () => check_all_or_nothing(writer.arguments, reads: reads))
 }
