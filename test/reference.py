@@ -13,6 +13,9 @@ from statistics import covariance
 
 getcontext().prec = 60
 random.seed(1)
+
+# Refits have a generator of their own, so that changing them leaves the grids and reloads as they
+# are. Those have to include a grid that's too straight, and every outcome under a tolerance.
 refit_noise = random.Random(2)
 
 
@@ -43,7 +46,7 @@ def solve(originals, targets):
     return [row[3] for row in rows]
 
 
-def undo(fit, position):
+def original_position(fit, position):
     """Returns the position in the first load that a fit takes to this one, with no rounding."""
     (a, b, shift_x), (c, d, shift_y) = fit
     x, y = position[0] - shift_x, position[1] - shift_y
@@ -73,7 +76,8 @@ def scatter(prefix, count):
     }
 
 
-def reload(positions):
+def sight_after_a_move(positions):
+    """Turns the grid by a random angle, shifts it, and returns noisy sightings of the positions."""
     angle = random.uniform(-math.pi, math.pi)
     cos, sin = math.cos(angle), math.sin(angle)
     return [
@@ -87,7 +91,7 @@ def operands_for(names, positions):
     return [f"{name}={x / 1000},{y / 1000}" for name, (x, y) in zip(names, positions)]
 
 
-def refit(names, seen):
+def check_refit(names, seen):
     """Measures the landmarks again, in a load that has a spot, and returns the new sightings. The
     noise leaves about two of them within 5 micrometers, however many there are."""
     reach = round(3000 * math.sqrt(len(seen)))
@@ -116,7 +120,7 @@ def check(landmark_count, spot_count):
     landmarks, spots = scatter("l", landmark_count), scatter("s", spot_count)
     write_grid(landmarks, spots)
     for load in range(2, 5):
-        seen = reload(landmarks.values())
+        seen = sight_after_a_move(landmarks.values())
         fit = [solve(landmarks.values(), targets) for targets in zip(*seen)]
         expected = {
             name: [round(a * x + b * y + c) for a, b, c in fit]
@@ -154,8 +158,8 @@ def check(landmark_count, spot_count):
         reason = f"the spot {name} was noted after this reload, and would be lost"
         run("undo", refusal=[f"refused: {reason}"])
         if load == 3:
-            fit = [solve(landmarks.values(), targets) for targets in zip(*refit(landmarks, seen))]
-        spots[name] = undo(fit, (x, y))
+            fit = [solve(landmarks.values(), targets) for targets in zip(*check_refit(landmarks, seen))]
+        spots[name] = original_position(fit, (x, y))
 
 
 def plain_fit(landmarks, seen, kept):
@@ -217,7 +221,7 @@ def has_plausible_scales(landmarks, seen, kept):
 def check_tolerance(landmark_count, tolerance, errors):
     """Adds each error to a different sighting. Returns how the reload ended, and its seconds."""
     landmarks = scatter("l", landmark_count)
-    seen = {name: list(at) for name, at in zip(landmarks, reload(landmarks.values()))}
+    seen = {name: list(at) for name, at in zip(landmarks, sight_after_a_move(landmarks.values()))}
     for name, error in zip(random.sample(list(seen), len(errors)), errors):
         seen[name][random.randrange(2)] += error
 
