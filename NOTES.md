@@ -15,15 +15,9 @@
 
 ## Other rules
 - Spots and landmarks share one set of names, which are compared exactly. A name or a grid square is any text that isn't blank, and a square is only a label.
-- A mark can't be changed or removed. Leave a mistyped landmark out of the fits.
-- A spot may be added after a reload, and a landmark may not.
-- The sightings of a load that has ended can't be changed, even if one was mistyped, unless `undo` makes it the current load again.
 - An `undo` that would lose spots names the first of them, and no option gets past that refusal.
-- Each refit is compared with the sightings that it replaces, and not with the load's first ones, so several moves of 5 µm or less can add up.
-- A doubtful fit is accepted, with its misses reported. That goes for landmarks that are bunched together and, unless a tolerance applies, large misses or a scale far from 1.
 - If the fit to the others gives a landmark a position that's too large to represent, that counts as missing it by more than the tolerance. If it's the sole suspect, the fit is refused for that position, since rule 6 needs its miss.
 - One prediction that's too large to represent gets the whole of a `locate` refused, even when it was given no names.
 - A position with a digit beyond the third decimal place is refused, and not rounded, since it may be in the wrong unit.
-- A fit that would squash the grid by 20 to 1 or more is refused too, since its predictions would lie near one line. Swapping two landmarks can cause that.
 - "no reload was made" follows an exit with 2 just when the second argument is `reload`. So a misspelled `reload`, one with no FILE and `revisit FILE --any-miss reload` don't get it.
 - Only `new` creates a file, and it never replaces one.
