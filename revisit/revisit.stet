@@ -305,14 +305,16 @@ pub fn Registry.fit(self, sightings: [Sighting], any_miss: Bool = false) -> Fit
     if fit_within(@marks, sightings, tolerance) fails reason { fails reason }
   }
 
-  fit = if @tolerance is some(tolerance) and not any_miss {
-    fit_within(@marks, sightings, tolerance)
+  // Each branch has its own step, since one for both takes the prover far longer.
+  if @tolerance is some(tolerance) and not any_miss {
+    fit = fit_within(@marks, sightings, tolerance)
+    proof every_miss_is_measured(self, sightings, fit)
+    fit
   } else {
-    fit_landmarks(@marks, sightings)
+    fit = fit_landmarks(@marks, sightings)
+    proof every_miss_is_measured(self, sightings, fit)
+    fit
   }
-
-  proof every_miss_is_measured(self, sightings, fit)
-  fit
 }
 
 // Predicts where a spot or a landmark is in the current load.
